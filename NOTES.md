@@ -1,0 +1,16 @@
+# Notes
+
+## Open questions about the spec
+- **What if a reservation is for an edition that the course doesn't accept,** as when a course changes its list? If the copy is uncollected, the reservation moves to an acceptable one, ahead of every newcomer. If that can't be done, or the copy is collected, no allocation keeps all the rules. The whole run is then refused, naming the student, so that the desk decides. Should it carry on for everyone else instead?
+- **What if a student has a reservation but no request?** Nothing then says which editions they can use, so it's refused. A student's request stays on file for as long as their reservation does, even after they collect.
+
+## Rules that must always hold
+1. If I was promised a book, I still have one afterward.
+2. A copy that I've collected stays mine.
+3. No copy goes to two students.
+4. Any copy that I'm given is one that the desk owns, in an edition that my course accepts.
+5. I don't wait while a reshuffle would have found me a book: no arrangement that keeps rules 1 to 4 serves more students.
+6. The desk is told of every reservation that moved and of everyone who's waiting, and of no others.
+7. The same input always gives the same answer.
+
+## Other rules
