@@ -1,0 +1,75 @@
+// The lending desk's records. A record that contradicts an earlier one is refused as it's added.
+
+pub type Status = reserved | collected
+pub data Reservation { barcode: Text, status: Status }
+
+pub type Desk {
+  pub readonly copies: Map<Text, Text>,  // Each copy's edition, by its barcode.
+  pub readonly courses: Map<Text, List<Text>>,  // The editions that each course accepts.
+  pub readonly requests: Map<Text, Text>,  // Each student's course, earliest request first.
+  pub readonly reservations: Map<Text, Reservation>,  // By student.
+  holders: Map<Text, Text>,  // The student that each reserved barcode is promised to.
+}
+  claim every _, course in @requests { @courses.has(course) }
+  claim every student, reservation in @reservations {
+    @requests.has(student) and @copies.has(reservation.barcode)
+  }
+
+  // No copy is promised to two students, since a barcode has only one holder.
+  claim every student, reservation in @reservations { @holders.get(reservation.barcode) == student }
+
+pub type BadRecord =
+  | duplicate_copy(barcode: Text)
+  | unknown_course(course: Text)
+  | second_request(student: Text)
+  | no_request(student: Text)
+  | unknown_copy(barcode: Text)
+  | second_reservation(student: Text)
+  | already_promised(barcode: Text, holder: Text)
+
+BadRecord is Shown {
+  fn text(self) -> Text {
+    match self {
+      :duplicate_copy(barcode) => "copy {barcode} is listed twice"
+      :unknown_course(course) => "there's no course named {course}"
+      :second_request(student) => "{student} already has a request"
+      :no_request(student) => "{student} has a reservation but no request"
+      :unknown_copy(barcode) => "there's no copy with the barcode {barcode}"
+      :second_reservation(student) => "{student} already has a reservation"
+      :already_promised(barcode, holder) => "copy {barcode} is already promised to {holder}"
+    }
+  }
+}
+
+pub fn Desk.new() -> Desk {
+  Desk { copies: Map(), courses: Map(), requests: Map(), reservations: Map(), holders: Map() }
+}
+
+pub fn Desk.add_copy(edit self, barcode: Str, edition: Str) fails BadRecord {
+  if @copies.has(barcode) { fail :duplicate_copy(barcode) }
+  @copies[barcode] = edition
+}
+
+// Lets a course's students use an edition, and adds the course if it's new. The desk needn't own
+// any copies of the edition.
+pub fn Desk.accept_edition(edit self, course: Str, edition: Str) {
+  @courses.get_or_insert(course, []).push_unique(edition)
+}
+
+// Puts a student at the back of the line. Their course has to be added first.
+pub fn Desk.add_request(edit self, student: Str, course: Str) fails BadRecord {
+  if @requests.has(student) { fail :second_request(student) }
+  if not @courses.has(course) { fail :unknown_course(course) }
+  @requests[student] = course
+}
+
+// Records a copy that's already promised. The copy and the student's request have to be added
+// first.
+pub fn Desk.add_reservation(edit self, student: Str, barcode: Str, status: Status) fails BadRecord {
+  if not @requests.has(student) { fail :no_request(student) }
+  if not @copies.has(barcode) { fail :unknown_copy(barcode) }
+  if @reservations.has(student) { fail :second_reservation(student) }
+  if @holders.get(barcode) is some(holder) { fail :already_promised(barcode, holder) }
+  @reservations[student] = Reservation { barcode, status }
+  @holders[barcode] = student
+}
