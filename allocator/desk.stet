@@ -73,3 +73,14 @@ pub fn Desk.add_reservation(edit self, student: Str, barcode: Str, status: Statu
   @reservations[student] = Reservation { barcode, status }
   @holders[barcode] = student
 }
+
+// Returns whether the student's course accepts this copy's edition.
+pub fn Desk.can_use(self, student: Str, barcode: Str) -> Bool {
+  course = @requests.get(student) else return false
+  edition = @copies.get(barcode) else return false
+  @courses[course].has(edition)
+}
+
+pub fn Desk.has_collected(self, student: Str) -> Bool {
+  @reservations.get(student) is some(reservation) and reservation.status is :collected
+}

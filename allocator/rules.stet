@@ -1,0 +1,44 @@
+// The rules of SPEC.md, as the claims state them. An arrangement maps students to barcodes.
+
+import ./desk { Desk }
+
+// The student has a request, and the desk owns this copy in an edition that their course accepts.
+pub spec fn is_acceptable(desk: Desk, student: Str, barcode: Str) -> Bool {
+  desk.requests.get(student) is some(course)
+    and desk.courses.get(course) is some(editions)
+    and desk.copies.get(barcode) is some(edition)
+    and editions.has(edition)
+}
+
+pub spec fn gives_acceptable_copies(desk: Desk, arrangement: Map<Text, Text>) -> Bool {
+  every student, barcode in arrangement { is_acceptable(desk, student, barcode) }
+}
+
+pub spec fn shares_no_copy(arrangement: Map<Text, Text>) -> Bool {
+  every student, barcode in arrangement {
+    every other, other_barcode in arrangement { student == other or barcode != other_barcode }
+  }
+}
+
+pub spec fn keeps_promises(desk: Desk, arrangement: Map<Text, Text>) -> Bool {
+  every student, _ in desk.reservations { arrangement.has(student) }
+}
+
+pub spec fn leaves_collected_copies(desk: Desk, arrangement: Map<Text, Text>) -> Bool {
+  every student, reservation in desk.reservations {
+    if reservation.status is :collected { arrangement.get(student) == reservation.barcode }
+  }
+}
+
+pub spec fn is_allowed(desk: Desk, arrangement: Map<Text, Text>) -> Bool {
+  gives_acceptable_copies(desk, arrangement)
+    and shares_no_copy(arrangement)
+    and keeps_promises(desk, arrangement)
+    and leaves_collected_copies(desk, arrangement)
+}
+
+pub spec fn serves_the_most(desk: Desk, arrangement: Map<Text, Text>) -> Bool {
+  every other: Map<Text, Text> {
+    if is_allowed(desk, other) { other.size <= arrangement.size }
+  }
+}
