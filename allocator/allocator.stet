@@ -1,10 +1,111 @@
-// Matches students to textbook copies in editions that their courses accept.
+// Matches students to textbook copies in editions that their courses accept, and moves uncollected
+// reservations where that serves more students. Fill in a `Desk`, and pass it to `allocate`.
 
 pub module
 
+import ./audit
 import ./desk
+import ./planner
+import ./rules
 
 pub type Desk = desk.Desk
 pub type Reservation = desk.Reservation
 pub type Status = desk.Status
 pub type BadRecord = desk.BadRecord
+
+// Each of these is in request order.
+pub data Allocation {
+  assignments: Map<Text, Text>,  // Each served student's barcode, even if it hasn't changed.
+  moves: Map<Text, Move>,  // By student. Apply them all together, since one may depend on another.
+  waiting: List<Text>,
+}
+
+// A reservation's old and new barcodes.
+pub data Move { from: Text, to: Text }
+
+// A student holds a copy that their course doesn't accept, and can't be given another.
+pub data BrokenPromise { student: Text, reservation: Reservation }
+
+BrokenPromise is Shown {
+  fn text(self) -> Text {
+    obstacle = match @reservation.status {
+      :collected => "it's already collected"
+      :reserved => "no acceptable copy can be freed"
+    }
+
+    "{@student}'s course doesn't accept copy {@reservation.barcode}, and {obstacle}"
+  }
+}
+
+// Serves as many students as possible. Among the ways to do that, it serves the earliest requests,
+// and then moves the fewest reservations.
+pub fn allocate(records: Desk) -> Allocation fails BrokenPromise {
+  claim if succeeds { rules.is_allowed(records, result.assignments) }
+  claim if succeeds { rules.serves_the_most(records, result.assignments) }
+  claim if succeeds { lists_the_moves(records, result.assignments, result.moves) }
+  claim if succeeds {
+    lists_the_waiting(records, result.assignments, result.waiting)
+  }
+
+  claim if fails {
+    any student, reservation in records.reservations {
+      not rules.is_acceptable(records, student, reservation.barcode)
+    }
+  }
+
+  proposal = planner.propose(records)
+  assignments = proposal.arrangement
+  for student, reservation in records.reservations {
+    if records.can_use(student, reservation.barcode) { continue }
+    if reservation.status is :collected or not assignments.has(student) {
+      fail BrokenPromise { student, reservation }
+    }
+  }
+
+  if not audit.is_best(records, assignments, proposal.scarce) {
+    panic("the planner's arrangement breaks a rule")
+  }
+
+  moves = find_moves(records, assignments)
+  waiting = records.requests.keys().filter(student => not assignments.has(student))
+  Allocation { assignments, moves, waiting }
+}
+
+fn find_moves(records: Desk, assignments: Map<Text, Text>) -> Map<Text, Move> {
+  claim lists_the_moves(records, assignments, result)
+
+  var moves = Map<Text, Move>()
+  for student, barcode in assignments {
+    reservation = records.reservations.get(student) else continue
+    if barcode != reservation.barcode {
+      moves[student] = Move { from: reservation.barcode, to: barcode }
+    }
+  }
+
+  moves
+}
+
+// Each move is real, and each reservation without one is as it was.
+spec fn lists_the_moves(
+  records: Desk,
+  assignments: Map<Text, Text>,
+  moves: Map<Text, Move>,
+) -> Bool {
+  (every student, move in moves {
+    records.reservations.get(student) is some(reservation)
+      and move.from == reservation.barcode
+      and assignments.get(student) == move.to
+      and move.from != move.to
+  })
+    and (every student, barcode in assignments {
+      if records.reservations.get(student) is some(reservation) {
+        moves.has(student) or barcode == reservation.barcode
+      }
+    })
+}
+
+spec fn lists_the_waiting(records: Desk, assignments: Map<Text, Text>, waiting: [Text]) -> Bool {
+  (every student in waiting {
+    records.requests.has(student) and not assignments.has(student)
+  }) and (every student, _ in records.requests { assignments.has(student) or waiting.has(student) })
+}

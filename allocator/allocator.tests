@@ -1,0 +1,62 @@
+// Each course takes its own edition, and all but the first take the one before it too. There's one
+// copy of each edition. Ann and Bo have reserved the older of their two, and Cy needs the oldest.
+fn chain_desk(bo_status: Status) -> Desk {
+  var records = Desk.new()
+  for (barcode, edition) in [("c7", "7e"), ("c8", "8e"), ("c9", "9e")] {
+    records.add_copy(barcode, edition)
+  }
+
+  records.accept_edition("first", "7e")
+  for edition in ["7e", "8e"] { records.accept_edition("second", edition) }
+  for edition in ["8e", "9e"] { records.accept_edition("third", edition) }
+  records.add_request("ann", "second")
+  records.add_request("bo", "third")
+  records.add_request("cy", "first")
+  records.add_reservation("ann", "c7", :reserved)
+  records.add_reservation("bo", "c8", bo_status)
+  records
+}
+
+test "an empty desk has nothing to report" {
+  expect allocate(Desk.new()) == Allocation { assignments: Map(), moves: Map(), waiting: [] }
+}
+
+test "a chain of moves serves a newcomer" {
+  allocation = allocate(chain_desk(:reserved))
+  expect allocation.assignments.into_list() == [("ann", "c8"), ("bo", "c9"), ("cy", "c7")]
+  expect allocation.moves.into_list()
+    == [("ann", Move { from: "c7", to: "c8" }), ("bo", Move { from: "c8", to: "c9" })]
+  expect allocation.waiting.is_empty()
+}
+
+test "a collected copy blocks the chain, and then nothing moves" {
+  allocation = allocate(chain_desk(:collected))
+  expect allocation.assignments.into_list() == [("ann", "c7"), ("bo", "c8")]
+  expect allocation.moves.is_empty()
+  expect allocation.waiting == ["cy"]
+}
+
+test "the earlier request is served, even if a later one would need no moves" {
+  var records = chain_desk(:reserved)
+  records.add_request("di", "third")
+  expect allocate(records).waiting == ["di"]
+}
+
+test "an unacceptable reservation moves, by a chain if it has to" {
+  var records = chain_desk(:reserved)
+  records.add_reservation("cy", "c9", :reserved)
+  allocation = allocate(records)
+  expect allocation.assignments.into_list() == [("ann", "c8"), ("bo", "c9"), ("cy", "c7")]
+  expect allocation.moves.keys() == ["ann", "bo", "cy"]
+}
+
+test "a promise that can't be kept is refused" {
+  (bo_status, status) =
+    each((Status.collected, Status.reserved), (Status.reserved, Status.collected))
+  var records = chain_desk(bo_status)
+  records.add_reservation("cy", "c9", status)
+  expect allocate(records) fails BrokenPromise {
+    student: "cy",
+    reservation: Reservation { barcode: "c9", status },
+  }
+}
