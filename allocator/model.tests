@@ -1,0 +1,149 @@
+// Compares `allocate` with two slow models, which work on numbers and share no code with it.
+import graph
+import random
+import ./allocator { Desk }
+
+// Copies, editions, courses and students are all numbered from 0.
+data World { edition_of: List<Int>, accepted: List<List<Int>>, students: List<Student> }
+data Student { course: Int, reserved: Int?, has_collected: Bool }
+
+// What's the same in all the best arrangements.
+data Outcome { is_served: List<Bool>, moves: Int }
+
+// The scale is the most students, copies, editions or courses that there may be. Moves are only
+// needed on a crowded desk, so the numbers lean high, and flexible students tend to be the holders.
+fn random_world(edit rng: random.Rng, scale: Int) -> World {
+  editions = rng.between(scale / 3, scale)
+  edition_of = List.filled_by(rng.between(scale / 2, scale), _ => rng.below(editions))
+  accepted = List.filled_by(rng.between(scale / 3, scale), _ => {
+    List.filled_by(rng.between(1, 4), _ => rng.below(editions))
+  })
+
+  var world = World { edition_of, accepted, students: [] }
+  allows_misfits = rng.below(4) == 0
+  for _ in 0..rng.between(scale / 2, scale) {
+    course = rng.below(accepted.size)
+    is_careless = allows_misfits and rng.below(scale) < 2
+    choices = List.filled_by(edition_of.size, at => at).filter(at => {
+      world.students.all(other => other.reserved != at)
+        and (is_careless or accepted[course].has(edition_of[at]))
+    })
+
+    reserved: Int? = if rng.below(5) < accepted[course].size { rng.choice(choices) } else { none }
+    has_collected = reserved is not none and rng.below(6) == 0
+    world.students.push(Student { course, reserved, has_collected })
+  }
+
+  world
+}
+
+fn World.may_have(self, student: Student, at: Int) -> Bool {
+  @accepted[student.course].has(@edition_of[at])
+    and (not student.has_collected or student.reserved == at)
+}
+
+// Runs the real library. Returns none if it refuses.
+fn World.allocate(self) -> Outcome? {
+  var records = Desk.new()
+  for at, edition in @edition_of { records.add_copy("{at}", "{edition}") }
+  for course, editions in @accepted {
+    for edition in editions { records.accept_edition("{course}", "{edition}") }
+  }
+
+  for at, student in @students {
+    records.add_request("{at}", "{student.course}")
+    barcode = student.reserved else continue
+    records.add_reservation(
+      "{at}",
+      "{barcode}",
+      if student.has_collected { :collected } else { :reserved },
+    )
+  }
+
+  allocation = allocator.allocate(records) catch _ { return none }
+  is_served = List.filled_by(@students.size, at => not allocation.waiting.has("{at}"))
+  Outcome { is_served, moves: allocation.moves.size }
+}
+
+// More students is better, then earlier students, and then fewer moves.
+fn Outcome.merit(self) -> (Int, List<Bool>, Int) {
+  (@is_served.count(is_served => is_served), @is_served, -@moves)
+}
+
+// Tries every way to go on from the copies that the first students were given.
+fn World.try_everything(self, given: List<Int?>) -> Outcome? {
+  student = @students.get(given.size) else {
+    var moves = 0
+    for at, each_student in @students {
+      if each_student.reserved is not none and given[at] != each_student.reserved { moves += 1 }
+    }
+
+    return Outcome { is_served: given.map(at => at is not none), moves }
+  }
+
+  var choices = List<Int?>()
+  if student.reserved is none { choices.push(none) }
+  for at in 0..@edition_of.size {
+    if @may_have(student, at) and not given.has(at) { choices.push(at) }
+  }
+
+  outcomes = choices.filter_map(choice => @try_everything(given + [choice]))
+  try outcomes.max_by(outcome => outcome.merit())
+}
+
+// Returns the fewest moves that serve just these students, or none if they can't all be served.
+fn World.fewest_moves(self, students: [Student]) -> Int? {
+  copies = @edition_of.size
+  if students.size > copies { return none }
+  forbidden = u32(students.size + 1)
+  var costs = List<u32>()
+  for student in students {
+    for at in 0..copies {
+      is_move = student.reserved is not none and student.reserved != at
+      costs.push(if not @may_have(student, at) { forbidden } else if is_move { 1 } else { 0 })
+    }
+  }
+
+  var total = 0
+  for row, column in graph.min_cost_assignment(students.size, copies, costs) {
+    total += costs[row * copies + (column else panic("there's a copy for each student"))]
+  }
+
+  if total < forbidden { total } else { none }
+}
+
+// Starts with the promised students, and admits each newcomer who can be served as well.
+fn World.admit_in_turn(self) -> Outcome? {
+  var admitted = @students.filter(student => student.reserved is not none), is_served = List<Bool>()
+  for student in @students {
+    fits = student.reserved is none and @fewest_moves(admitted + [student]) is not none
+    if fits { admitted.push(student) }
+    is_served.push(fits or student.reserved is not none)
+  }
+
+  Outcome { is_served, moves: try @fewest_moves(admitted) }
+}
+
+test "a small desk gets the best of all possible arrangements" (seed: u64) {
+  var rng = random.new(seed)
+  for _ in 0..30 {
+    world = random_world(edit rng, 6)
+    expect world.allocate() == world.try_everything([])
+  }
+}
+
+test "a larger desk serves the earliest requests with the fewest moves" (seed: u64) {
+  var rng = random.new(seed)
+  for _ in 0..10 {
+    world = random_world(edit rng, 40)
+    expect world.allocate() == world.admit_in_turn()
+  }
+}
+
+test "the random desks include refusals, waiting students and several moves" {
+  var rng = random.new(1)
+  outcomes = List.filled_by(300, _ => random_world(edit rng, 40).allocate())
+  expect outcomes.count(outcome => outcome is none) >= 10
+  expect outcomes.count(outcome => outcome is some(found) and found.is_served.has(false)) >= 10
+  expect outcomes.count(outcome => outcome is some(found) and found.moves >= 3) >= 10
+}
