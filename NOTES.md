@@ -14,3 +14,11 @@
 7. The same input always gives the same answer.
 
 ## Other rules
+- A request for a course that isn't listed is refused, since it's probably a typo. A course may accept an edition that the desk doesn't own, or list one twice.
+- A second request or reservation for one student, a barcode that's listed twice, and a copy that's promised twice are refused. The command stops at the first bad row, and gives its file and line.
+- Names are compared exactly, including their case. The command drops the spaces around a cell and refuses a blank one.
+- Columns may come in any order. Extra columns and empty rows are ignored.
+- All four files are required, with their headers, even if there are no reservations yet. Leaving that file out by mistake would give promised copies away.
+- If only some of a course's holders of an edition have to move, its latest requests do.
+- An edition's free copies are handed out in the order that they're listed. The order of a course's editions only breaks ties, and isn't a preference.
+- The report shows a control character in a name as U+FFFD.
