@@ -10,6 +10,7 @@ pub type Desk {
   pub readonly reservations: Map<Text, Reservation>,  // By student.
   holders: Map<Text, Text>,  // The student that each reserved barcode is promised to.
 }
+  claim every _, editions in @courses { editions.all_distinct(edition => edition) }
   claim every _, course in @requests { @courses.has(course) }
   claim every student, reservation in @reservations {
     @requests.has(student) and @copies.has(reservation.barcode)
@@ -17,6 +18,7 @@ pub type Desk {
 
   // No copy is promised to two students, since a barcode has only one holder.
   claim every student, reservation in @reservations { @holders.get(reservation.barcode) == student }
+  claim every barcode, student in @holders { @is_promised(barcode, student) }
 
 pub type BadRecord =
   | duplicate_copy(barcode: Text)
@@ -42,10 +44,18 @@ BadRecord is Shown {
 }
 
 pub fn Desk.new() -> Desk {
+  claim result.copies.is_empty(), result.courses.is_empty()
+  claim result.requests.is_empty(), result.reservations.is_empty()
+
   Desk { copies: Map(), courses: Map(), requests: Map(), reservations: Map(), holders: Map() }
 }
 
 pub fn Desk.add_copy(edit self, barcode: Str, edition: Str) fails BadRecord {
+  claim fails == (old @copies).has(barcode)
+  claim if fails { identical(self, old self) }
+  claim if succeeds { adds_entry(old @copies, @copies, barcode, edition) }
+  claim identical(self, Desk { ..old self, copies: @copies })
+
   if @copies.has(barcode) { fail :duplicate_copy(barcode) }
   @copies[barcode] = edition
 }
@@ -53,11 +63,26 @@ pub fn Desk.add_copy(edit self, barcode: Str, edition: Str) fails BadRecord {
 // Lets a course's students use an edition, and adds the course if it's new. The desk needn't own
 // any copies of the edition.
 pub fn Desk.accept_edition(edit self, course: Str, edition: Str) {
+  spec accepted = (old @courses).get(course) else []
+
+  claim @courses.get(course) == if accepted.has(edition) { accepted } else { accepted + [edition] }
+  claim every other: Text {
+    other == course or @courses.get(other) == (old @courses).get(other)
+  }
+
+  claim (old @courses).keys().is_prefix_of(@courses.keys())
+  claim identical(self, Desk { ..old self, courses: @courses })
+
   @courses.get_or_insert(course, []).push_unique(edition)
 }
 
 // Puts a student at the back of the line. Their course has to be added first.
 pub fn Desk.add_request(edit self, student: Str, course: Str) fails BadRecord {
+  claim fails == ((old @requests).has(student) or not @courses.has(course))
+  claim if fails { identical(self, old self) }
+  claim if succeeds { adds_entry(old @requests, @requests, student, course) }
+  claim identical(self, Desk { ..old self, requests: @requests })
+
   if @requests.has(student) { fail :second_request(student) }
   if not @courses.has(course) { fail :unknown_course(course) }
   @requests[student] = course
@@ -66,6 +91,19 @@ pub fn Desk.add_request(edit self, student: Str, course: Str) fails BadRecord {
 // Records a copy that's already promised. The copy and the student's request have to be added
 // first.
 pub fn Desk.add_reservation(edit self, student: Str, barcode: Str, status: Status) fails BadRecord {
+  spec is_known = (old @requests).has(student) and (old @copies).has(barcode)
+  spec clashes = any other, held in old @reservations {
+    other == student or held.barcode == barcode
+  }
+
+  claim succeeds == (is_known and not clashes)
+  claim if fails { identical(self, old self) }
+  claim if succeeds {
+    adds_entry(old @reservations, @reservations, student, Reservation { barcode, status })
+  }
+
+  claim identical(self, Desk { ..old self, reservations: @reservations, holders: @holders })
+
   if not @requests.has(student) { fail :no_request(student) }
   if not @copies.has(barcode) { fail :unknown_copy(barcode) }
   if @reservations.has(student) { fail :second_reservation(student) }
@@ -83,4 +121,18 @@ pub fn Desk.can_use(self, student: Str, barcode: Str) -> Bool {
 
 pub fn Desk.has_collected(self, student: Str) -> Bool {
   @reservations.get(student) is some(reservation) and reservation.status is :collected
+}
+
+spec fn Desk.is_promised(self, barcode: Str, student: Str) -> Bool {
+  @reservations.get(student) is some(reservation) and reservation.barcode == barcode
+}
+
+// The new entry is stored as given and comes last, and the earlier ones stay as they were.
+spec fn adds_entry<V: Copy>(
+  before: Map<Text, V>,
+  after: Map<Text, V>,
+  key: Str,
+  value: read V,
+) -> Bool {
+  identical(after.entry_list(), before.entry_list() + [MapEntry { key, value }])
 }
