@@ -47,6 +47,13 @@ pub fn allocate(records: Desk) -> Allocation fails BrokenPromise {
     lists_the_waiting(records, result.assignments, result.waiting)
   }
 
+  claim if succeeds {
+    rules.is_in_request_order(records, result.assignments.keys())
+  }
+
+  claim if succeeds { rules.is_in_request_order(records, result.moves.keys()) }
+  claim if succeeds { rules.is_in_request_order(records, result.waiting) }
+
   claim if fails {
     any student, reservation in records.reservations {
       not rules.is_acceptable(records, student, reservation.barcode)
@@ -67,15 +74,30 @@ pub fn allocate(records: Desk) -> Allocation fails BrokenPromise {
   }
 
   moves = find_moves(records, assignments)
-  waiting = records.requests.keys().filter(student => not assignments.has(student))
+  waiting = find_waiting(records, assignments)
   Allocation { assignments, moves, waiting }
 }
 
 fn find_moves(records: Desk, assignments: Map<Text, Text>) -> Map<Text, Move> {
+  proved require rules.is_in_request_order(records, assignments.keys())
   claim lists_the_moves(records, assignments, result)
+  claim rules.is_in_request_order(records, result.keys())
 
   var moves = Map<Text, Move>()
   for student, barcode in assignments {
+    invariant every moved, _ in moves { assignments.has(moved) and not _rest.has(moved) }
+    invariant every moved, _ in moves {
+      every later, _ in _rest { rules.turn(records, moved) < rules.turn(records, later) }
+    }
+
+    invariant rules.is_in_request_order(records, moves.keys())
+    invariant every moved, move in moves {
+      records.reservations.get(moved) is some(held)
+        and move.from == held.barcode
+        and assignments.get(moved) == move.to
+        and move.from != move.to
+    }
+
     reservation = records.reservations.get(student) else continue
     if barcode != reservation.barcode {
       moves[student] = Move { from: reservation.barcode, to: barcode }
@@ -83,6 +105,13 @@ fn find_moves(records: Desk, assignments: Map<Text, Text>) -> Map<Text, Move> {
   }
 
   moves
+}
+
+fn find_waiting(records: Desk, assignments: Map<Text, Text>) -> List<Text> {
+  claim lists_the_waiting(records, assignments, result)
+  claim rules.is_in_request_order(records, result)
+
+  records.requests.keys().filter(student => not assignments.has(student))
 }
 
 // Each move is real, and each reservation without one is as it was.

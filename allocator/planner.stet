@@ -3,6 +3,7 @@
 
 import ./desk { Desk }
 import ./network { Network, NodeId }
+import ./rules
 
 // The arrangement is in request order. `scarce` is the evidence that `audit.is_best` asks for.
 pub data Proposal { arrangement: Map<Text, Text>, scarce: Set<Text> }
@@ -14,6 +15,8 @@ type Shares = Map<(Text, Text), Int>
 
 // A student whose reservation is unacceptable is left out if there's no other copy for them.
 pub fn propose(desk: Desk) -> Proposal {
+  claim rules.is_in_request_order(desk, result.arrangement.keys())
+
   var plan = Plan.new(desk), served = Set<Text>()
 
   // Promises go first, so that no newcomer can take the copy that one depends on.
@@ -76,9 +79,16 @@ fn Plan.scarce_editions(self) -> Set<Text> {
 // Gives each served student their own copy if they can keep it, and otherwise the first free copy
 // of the first edition that their course has a share of.
 fn hand_out(desk: Desk, served: Set<Text>, take shares: Shares) -> Map<Text, Text> {
+  claim rules.is_in_request_order(desk, result.keys())
+
   kept = keep_reservations(desk, edit shares)
   var shelves = free_copies(desk, Set.of(kept.values())), arrangement = Map<Text, Text>()
   for student, course in desk.requests {
+    invariant rules.is_in_request_order(desk, arrangement.keys())
+    invariant every given, _ in arrangement {
+      rules.turn(desk, given) < desk.requests.size - _rest.size()
+    }
+
     if kept.get(student) is some(barcode) {
       arrangement[student] = barcode
     } else if served.has(student) {

@@ -42,3 +42,13 @@ pub spec fn serves_the_most(desk: Desk, arrangement: Map<Text, Text>) -> Bool {
     if is_allowed(desk, other) { other.size <= arrangement.size }
   }
 }
+
+// Each of these students asked before the next one did, so nobody is listed twice.
+pub spec fn is_in_request_order(desk: Desk, students: [Text]) -> Bool {
+  (every student in students { desk.requests.has(student) }) and every later in 0..students.size {
+    every earlier in 0..later { turn(desk, students[earlier]) < turn(desk, students[later]) }
+  }
+}
+
+// The number of requests ahead of this student's, or -1 if they have none.
+pub spec fn turn(desk: Desk, student: Str) -> Int { desk.requests.position(student) else -1 }
