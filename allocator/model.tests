@@ -10,12 +10,13 @@ data Student { course: Int, reserved: Int?, has_collected: Bool }
 // What's the same in all the best arrangements.
 data Outcome { is_served: List<Bool>, moves: Int }
 
-// The scale is the most students, copies, editions or courses that there may be. Moves are only
-// needed on a crowded desk, so the numbers lean high, and flexible students tend to be the holders.
-fn random_world(edit rng: random.Rng, scale: Int) -> World {
-  editions = rng.between(scale / 3, scale)
+// The scale is the most students or copies that there may be, and `kinds` the most editions or
+// courses. Moves are only needed on a crowded desk, so the numbers lean high, and flexible students
+// tend to be the holders.
+fn random_world(edit rng: random.Rng, scale: Int, kinds: Int) -> World {
+  editions = rng.between(kinds / 3, kinds)
   edition_of = List.filled_by(rng.between(scale / 2, scale), _ => rng.below(editions))
-  accepted = List.filled_by(rng.between(scale / 3, scale), _ => {
+  accepted = List.filled_by(rng.between(kinds / 3, kinds), _ => {
     List.filled_by(rng.between(1, 4), _ => rng.below(editions))
   })
 
@@ -42,25 +43,30 @@ fn World.may_have(self, student: Student, at: Int) -> Bool {
     and (not student.has_collected or student.reserved == at)
 }
 
-// Runs the real library. Returns none if it refuses.
-fn World.allocate(self) -> Outcome? {
+// The reservations are added in the order of their copies, which isn't that of the requests.
+fn World.desk(self) -> Desk {
   var records = Desk.new()
   for at, edition in @edition_of { records.add_copy("{at}", "{edition}") }
   for course, editions in @accepted {
     for edition in editions { records.accept_edition("{course}", "{edition}") }
   }
 
-  for at, student in @students {
-    records.add_request("{at}", "{student.course}")
-    barcode = student.reserved else continue
+  for at, student in @students { records.add_request("{at}", "{student.course}") }
+  for barcode in 0..@edition_of.size {
+    at = @students.find_where(student => student.reserved == barcode) else continue
     records.add_reservation(
       "{at}",
       "{barcode}",
-      if student.has_collected { :collected } else { :reserved },
+      if @students[at].has_collected { :collected } else { :reserved },
     )
   }
 
-  allocation = allocator.allocate(records) catch _ { return none }
+  records
+}
+
+// Runs the real library. Returns none if it refuses.
+fn World.allocate(self) -> Outcome? {
+  allocation = allocator.allocate(@desk()) catch _ { return none }
   is_served = List.filled_by(@students.size, at => not allocation.waiting.has("{at}"))
   Outcome { is_served, moves: allocation.moves.size }
 }
@@ -124,10 +130,43 @@ fn World.admit_in_turn(self) -> Outcome? {
   Outcome { is_served, moves: try @fewest_moves(admitted) }
 }
 
+// Runs the real library, and returns each student's copy, or none if it refuses.
+fn World.copies_given(self) -> List<Int?>? {
+  allocation = allocator.allocate(@desk()) catch _ { return none }
+  List.filled_by(@students.size, at => (try allocation.assignments.get("{at}")).to_int())
+}
+
+// Returns whether each holder moved, in request order, for each course and edition. Those who have
+// collected their copies are left out.
+fn World.moves_by_group(self, given: List<Int?>) -> List<List<Bool>> {
+  var groups = Map<(Int, Int), List<Bool>>()
+  for at, student in @students {
+    held = student.reserved else continue
+    if student.has_collected { continue }
+    groups.get_or_insert((student.course, @edition_of[held]), []).push(given[at] != held)
+  }
+
+  groups.values()
+}
+
+// Returns the copies of an edition that stay with no holder, as they're listed, and those that went
+// to a new one, in request order.
+fn World.free_and_handed_out(self, given: List<Int?>, edition: Int) -> (List<Int>, List<Int>) {
+  var kept = List<Int>(), handed_out = List<Int>()
+  for at, student in @students {
+    barcode = given[at] else continue
+    if @edition_of[barcode] != edition { continue }
+    if student.reserved == barcode { kept.push(barcode) } else { handed_out.push(barcode) }
+  }
+
+  copies = List.filled_by(@edition_of.size, at => at)
+  (copies.filter(at => @edition_of[at] == edition and not kept.has(at)), handed_out)
+}
+
 test "a small desk gets the best of all possible arrangements" (seed: u64) {
   var rng = random.new(seed)
   for _ in 0..30 {
-    world = random_world(edit rng, 6)
+    world = random_world(edit rng, 6, 6)
     expect world.allocate() == world.try_everything([])
   }
 }
@@ -135,15 +174,58 @@ test "a small desk gets the best of all possible arrangements" (seed: u64) {
 test "a larger desk serves the earliest requests with the fewest moves" (seed: u64) {
   var rng = random.new(seed)
   for _ in 0..10 {
-    world = random_world(edit rng, 40)
+    world = random_world(edit rng, 40, 40)
     expect world.allocate() == world.admit_in_turn()
+  }
+}
+
+test "so does a desk with many students in each course" (seed: u64) {
+  var rng = random.new(seed)
+  for _ in 0..5 {
+    world = random_world(edit rng, 40, 8)
+    expect world.allocate() == world.admit_in_turn()
+  }
+}
+
+test "of a course's holders of an edition, the latest requests move" (seed: u64) {
+  var rng = random.new(seed)
+  for _ in 0..20 {
+    world = random_world(edit rng, 40, 8)
+    given = world.copies_given() else continue
+    for has_moved in world.moves_by_group(given) { expect has_moved.is_sorted() }
+  }
+}
+
+test "an edition's free copies go out in the order that they're listed" (seed: u64) {
+  var rng = random.new(seed)
+  for _ in 0..20 {
+    world = random_world(edit rng, 40, 8)
+    given = world.copies_given() else continue
+    for edition in 0..8 {
+      (free, handed_out) = world.free_and_handed_out(given, edition)
+      expect handed_out == free.first_items(handed_out.size)
+    }
   }
 }
 
 test "the random desks include refusals, waiting students and several moves" {
   var rng = random.new(1)
-  outcomes = List.filled_by(300, _ => random_world(edit rng, 40).allocate())
+  outcomes = List.filled_by(300, _ => random_world(edit rng, 40, 40).allocate())
   expect outcomes.count(outcome => outcome is none) >= 10
   expect outcomes.count(outcome => outcome is some(found) and found.is_served.has(false)) >= 10
   expect outcomes.count(outcome => outcome is some(found) and found.moves >= 3) >= 10
+}
+
+test "the random desks include a choice of holders to move, and of copies to hand out" {
+  var rng = random.new(1), holder_choices = 0, copy_choices = 0
+  for _ in 0..300 {
+    world = random_world(edit rng, 40, 8)
+    given = world.copies_given() else continue
+    holder_choices += world.moves_by_group(given)
+      .count(moved => moved.has(true) and moved.has(false))
+    (free, handed_out) = world.free_and_handed_out(given, 0)
+    if 2 <= handed_out.size < free.size { copy_choices += 1 }
+  }
+
+  expect holder_choices >= 10 and copy_choices >= 10
 }

@@ -37,10 +37,15 @@ def run(shape, copies, courses, requests, reservations):
     given = {row[0]: row[1] for row in assigned}
     assert len(set(given.values())) == len(assigned)
     assert all(copies[given[student]] in courses[requests[student]] for student in given)
-    assert [row[0] for row in waiting] == [student for student in requests if student not in given]
+    assert list(given) == [student for student in requests if student in given]
+    assert waiting == [[student, requests[student]] for student in requests if student not in given]
     moved = {student: old for student, (old, _) in reservations.items() if given[student] != old}
     assert all(reservations[student][1] == "reserved" for student in moved)
-    assert sorted(moves) == sorted([student, old, "->", given[student]] for student, old in moved.items())
+    assert moves == [[student, moved[student], "->", given[student]] for student in requests if student in moved]
+
+    labels = {"reserved": "kept", "collected": "collected"}
+    changes = {student: "moved" if student in moved else labels[held[1]] for student, held in reservations.items()}
+    assert all(row[2:] == [copies[row[1]], changes.get(row[0], "new")] for row in assigned)
     return len(given), len(moved)
 
 
