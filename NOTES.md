@@ -19,6 +19,7 @@
 - Names are compared exactly, including their case. The command drops the spaces around a cell and refuses a blank one.
 - Columns may come in any order. Extra columns and empty rows are ignored.
 - All four files are required, with their headers, even if there are no reservations yet. Leaving that file out by mistake would give promised copies away.
+- If several promises can't be kept, the refusal names the earliest request that has collected an unacceptable copy. If there's none, unacceptable reservations are replaced in request order, and it names the first that can't be.
 - If only some of a course's holders of an edition have to move, its latest requests do.
 - An edition's free copies are handed out in the order that they're listed. The order of a course's editions only breaks ties, and isn't a preference.
 - The report shows a control character in a name as U+FFFD.

@@ -54,17 +54,21 @@ pub fn allocate(records: Desk) -> Allocation fails BrokenPromise {
   claim if succeeds { rules.is_in_request_order(records, result.moves.keys()) }
   claim if succeeds { rules.is_in_request_order(records, result.waiting) }
 
-  claim if fails {
-    any student, reservation in records.reservations {
-      not rules.is_acceptable(records, student, reservation.barcode)
+  claim if fails refusal { names_a_wrong_edition(records, refusal) }
+
+  // These go first, since the planner would give such a student a copy that another could use.
+  for student, _ in records.requests {
+    reservation = records.reservations.get(student) else continue
+    if reservation.status is :collected and not records.can_use(student, reservation.barcode) {
+      fail BrokenPromise { student, reservation }
     }
   }
 
   proposal = planner.propose(records)
   assignments = proposal.arrangement
-  for student, reservation in records.reservations {
-    if records.can_use(student, reservation.barcode) { continue }
-    if reservation.status is :collected or not assignments.has(student) {
+  for student, _ in records.requests {
+    reservation = records.reservations.get(student) else continue
+    if not assignments.has(student) and not records.can_use(student, reservation.barcode) {
       fail BrokenPromise { student, reservation }
     }
   }
@@ -112,6 +116,12 @@ fn find_waiting(records: Desk, assignments: Map<Text, Text>) -> List<Text> {
   claim rules.is_in_request_order(records, result)
 
   records.requests.keys().filter(student => not assignments.has(student))
+}
+
+// The reservation is the student's own, and their course doesn't accept its copy.
+spec fn names_a_wrong_edition(records: Desk, refusal: BrokenPromise) -> Bool {
+  records.reservations.get(refusal.student) == refusal.reservation
+    and not rules.is_acceptable(records, refusal.student, refusal.reservation.barcode)
 }
 
 // Each move is real, and each reservation without one is as it was.

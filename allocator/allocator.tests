@@ -60,3 +60,31 @@ test "a promise that can't be kept is refused" {
     reservation: Reservation { barcode: "c9", status },
   }
 }
+
+// Bo and then Ann hold copies that their course doesn't accept, and only one copy is acceptable.
+fn misfit_desk(bo_status: Status) -> Desk {
+  var records = Desk.new()
+  for (barcode, edition) in [("good", "8e"), ("old1", "7e"), ("old2", "7e")] {
+    records.add_copy(barcode, edition)
+  }
+
+  records.accept_edition("math", "8e")
+  for student in ["bo", "ann"] { records.add_request(student, "math") }
+  records.add_reservation("ann", "old1", :reserved)
+  records.add_reservation("bo", "old2", bo_status)
+  records
+}
+
+test "a refusal doesn't name a student who could be given another copy" {
+  expect allocate(misfit_desk(:collected)) fails BrokenPromise {
+    student: "bo",
+    reservation: Reservation { barcode: "old2", status: :collected },
+  }
+}
+
+test "if two promises need one copy, the refusal names the later request" {
+  expect allocate(misfit_desk(:reserved)) fails BrokenPromise {
+    student: "ann",
+    reservation: Reservation { barcode: "old1", status: :reserved },
+  }
+}

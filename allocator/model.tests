@@ -66,7 +66,8 @@ fn World.desk(self) -> Desk {
 
 // Runs the real library. Returns none if it refuses.
 fn World.allocate(self) -> Outcome? {
-  allocation = allocator.allocate(@desk()) catch _ { return none }
+  records = @desk()
+  allocation = allocator.allocate(records) catch _ { return none }
   is_served = List.filled_by(@students.size, at => not allocation.waiting.has("{at}"))
   Outcome { is_served, moves: allocation.moves.size }
 }
@@ -130,9 +131,35 @@ fn World.admit_in_turn(self) -> Outcome? {
   Outcome { is_served, moves: try @fewest_moves(admitted) }
 }
 
+// Returns the student whom the real library's refusal names, or none if it doesn't refuse.
+fn World.refused_student(self) -> Int? {
+  records = @desk()
+  _ = allocator.allocate(records) catch refusal { return refusal.student.to_int() }
+  none
+}
+
+// Returns the first student who has collected an unacceptable copy, or else the first who can't be
+// served along with the holders of acceptable copies and the earlier holders of other ones.
+fn World.first_stuck(self) -> Int? {
+  var admitted = List<Student>(), misfits = List<Int>()
+  for at, student in @students {
+    held = student.reserved else continue
+    if @may_have(student, held) { admitted.push(student) } else { misfits.push(at) }
+  }
+
+  if misfits.first_where(at => @students[at].has_collected) is some(at) { return at }
+  for at in misfits {
+    admitted.push(@students[at])
+    if @fewest_moves(admitted) is none { return at }
+  }
+
+  none
+}
+
 // Runs the real library, and returns each student's copy, or none if it refuses.
 fn World.copies_given(self) -> List<Int?>? {
-  allocation = allocator.allocate(@desk()) catch _ { return none }
+  records = @desk()
+  allocation = allocator.allocate(records) catch _ { return none }
   List.filled_by(@students.size, at => (try allocation.assignments.get("{at}")).to_int())
 }
 
@@ -184,6 +211,14 @@ test "so does a desk with many students in each course" (seed: u64) {
   for _ in 0..5 {
     world = random_world(edit rng, 40, 8)
     expect world.allocate() == world.admit_in_turn()
+  }
+}
+
+test "a refusal names the first student whose promise can't be kept" (seed: u64) {
+  var rng = random.new(seed)
+  for _ in 0..100 {
+    world = random_world(edit rng, 8, 6)
+    expect world.refused_student() == world.first_stuck()
   }
 }
 
