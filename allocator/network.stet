@@ -5,13 +5,30 @@
 // by the cheapest chain that ends at a spare copy, where moving a reservation costs 1. That keeps
 // the total number of moves as low as it can be for the students placed so far.
 
+part proofs/network
+
 pub type NodeId = index of Network.nodes
 type LinkId = index of Network.links
 
-pub type Network { nodes: List<Node>, links: List<Link> }
+pub type Network { pub readonly nodes: List<Node>, pub readonly links: List<Link> }
+  claim every link in @links { @is_course(link.course) and @is_edition(link.edition) }
+  claim @nodes.size <= 1 << 32, @links.size <= 1 << 32  // An id has 32 bits.
+  claim @lists_its_links()
+  claim every node in @nodes {
+    node.spare_copies == 0 or not (node.is_course or node.is_exhausted)
+  }
+
+  // No chain leads out of the exhausted nodes.
+  claim every link in @links {
+    if @is_cut_off(link.course) { @is_cut_off(link.edition) }
+  }
+  claim every link in @links {
+    if @is_cut_off(link.edition) and link.students > 0 { @is_cut_off(link.course) }
+  }
 
 // A course or an edition.
-type Node {
+pub data Node {
+  is_course: Bool,
   links: List<LinkId> = [],
   spare_copies: Size = 0,
 
@@ -26,23 +43,41 @@ type Node {
 
 // A course accepts an edition. `students` of its students have that edition now, and `reserved`
 // had it at the start.
-type Link { course: NodeId, edition: NodeId, reserved: Size, students: Size }
+pub data Link { course: NodeId, edition: NodeId, reserved: Size, students: Size }
 
 // How a search got to a node. `order` counts the steps that were queued before this one.
 type Step { node: NodeId, via: LinkId?, cost: Int, is_goal: Bool, order: Size }
 
-pub fn Network.new() -> Network { Network { nodes: [], links: [] } }
+pub fn Network.new() -> Network {
+  claim result.nodes.is_empty(), result.links.is_empty()
 
-pub fn Network.add_course(edit self) -> NodeId { @add_node(Node {}) }
+  Network { nodes: [], links: [] }
+}
+
+pub fn Network.add_course(edit self) -> NodeId {
+  claim @adds(old self, result, Node { is_course: true })
+
+  @add_node(Node { is_course: true })
+}
 
 // `spare_copies` leaves out those that `accept` counts as reserved.
 pub fn Network.add_edition(edit self, spare_copies: Size) -> NodeId {
-  @add_node(Node { spare_copies })
+  claim @adds(old self, result, Node { is_course: false, spare_copies })
+
+  @add_node(Node { is_course: false, spare_copies })
 }
 
 // Lets a course use an edition, of which its students have `reserved` copies that may move. Build
 // the whole network before placing anyone.
 pub fn Network.accept(edit self, course: NodeId, edition: NodeId, reserved: Size) {
+  require @nodes[course].is_course, not @nodes[edition].is_course
+  require not @nodes[course].is_exhausted, not @nodes[edition].is_exhausted
+  claim @links == old @links + [Link { course, edition, reserved, students: reserved }]
+  claim @nodes.size == old @nodes.size
+  claim every at, node in @nodes {
+    identical(node, Node { ..(old @nodes)[at], links: node.links })
+  }
+
   @links.push(Link { course, edition, reserved, students: reserved })
   link = LinkId.at(@links, @links.size - 1)
   @nodes[course].links.push(link)
@@ -51,16 +86,27 @@ pub fn Network.accept(edit self, course: NodeId, edition: NodeId, reserved: Size
 
 // Finds a copy for one more student of this course. Returns false if no reshuffle can.
 pub fn Network.place(edit self, course: NodeId) -> Bool {
+  require @nodes[course].is_course
+  claim @has_shape_of(old self)
+  claim every node: NodeId {
+    @total(node) == (old self).total(node) + Int(result and node == course)
+  }
+
+  claim result or @is_cut_off(course)
+  claim every node: NodeId {
+    if (old self).is_cut_off(node) { @is_cut_off(node) }
+  }
+
   if @nodes[course].is_exhausted { return false }
 
   (reached, found) = @search(course)
   goal = found else {
-    for node, _ in reached { @nodes[node].is_exhausted = true }
+    @exhaust(reached)
     return false
   }
 
-  for node, step in reached { @nodes[node].price += goal.cost - step.cost }
-  @follow_chain(reached, goal)
+  @raise_prices(reached, goal)
+  @follow_chain(course, reached, goal)
   true
 }
 
@@ -72,7 +118,47 @@ pub fn Network.shares(self, course: NodeId) -> List<Size> {
 // Returns whether a failed `place` found that no reshuffle can free a copy of this edition.
 pub fn Network.is_exhausted(self, edition: NodeId) -> Bool { @nodes[edition].is_exhausted }
 
+pub spec fn Network.has(self, node: NodeId) -> Bool { Int(node) < @nodes.size }
+pub spec fn Network.is_course(self, node: NodeId) -> Bool { @has(node) and @nodes[node].is_course }
+
+pub spec fn Network.is_edition(self, node: NodeId) -> Bool {
+  @has(node) and not @nodes[node].is_course
+}
+
+pub spec fn Network.is_cut_off(self, node: NodeId) -> Bool {
+  @has(node) and @nodes[node].is_exhausted
+}
+
+pub spec fn Network.spare(self, node: NodeId) -> Int {
+  if @has(node) { @nodes[node].spare_copies } else { 0 }
+}
+
+// A course's students, or an edition's copies, whether they're given out or spare.
+pub spec fn Network.total(self, node: NodeId) -> Int { load(@links, node) + @spare(node) }
+
+pub spec fn load(links: [Link], node: NodeId) -> Int {
+  links.sum(link => if link.course == node or link.edition == node { link.students } else { 0 })
+}
+
+// It has the same nodes and links, though their numbers may differ.
+pub spec fn Network.has_shape_of(self, other: Network) -> Bool {
+  @nodes.size == other.nodes.size
+    and @links.size == other.links.size
+    and (every at, node in @nodes { node.is_course == other.nodes[at].is_course })
+    and every at, link in @links {
+      link.course == other.links[at].course and link.edition == other.links[at].edition
+    }
+}
+
+pub spec fn Network.adds(self, before: Network, id: NodeId, node: Node) -> Bool {
+  Int(id) == before.nodes.size and @nodes == before.nodes + [node] and @links == before.links
+}
+
 fn Network.add_node(edit self, take node: Node) -> NodeId {
+  proved require node.links.is_empty(), not node.is_exhausted
+  proved require node.spare_copies == 0 or not node.is_course
+  claim @adds(old self, result, old node)
+
   @nodes.push(node)
   NodeId.at(@nodes, @nodes.size - 1)
 }
@@ -80,14 +166,35 @@ fn Network.add_node(edit self, take node: Node) -> NodeId {
 // Dijkstra's search for the nearest edition with a spare copy. Returns the best step to each node
 // that it passed through, and the step to that edition if there is one.
 fn Network.search(self, start: NodeId) -> (Map<NodeId, Step>, Step?) {
+  proved require @is_course(start), not @is_cut_off(start)
+  claim @is_tree(start, result.0), result.0.has(start)
+  claim if result.1 is some(goal) { goal.is_goal and @is_step(start, result.0, goal) }
+  claim if result.1 is none { @is_dead_end(result.0) }
+
   var reached = Map<NodeId, Step>(), queue = Heap<Step>(), order = 0
   queue.push(Step { node: start, via: none, cost: 0, is_goal: false, order }, comes_first)
+  spec var offered = SpecSet<NodeId>().with_key(start)
   while queue.pop(comes_first) is some(step) {
+    invariant @is_tree(start, reached)
+    invariant every queued in queue.items() { @is_step(start, reached, queued) }
+    invariant offered.has(start), stays_queued(offered, reached, queue.items())
+    invariant @leads_into(reached, offered)
+
     if step.is_goal { return (reached, step) }
     if reached.has(step.node) { continue }
+    spec earlier = reached
     reached[step.node] = step
 
-    for via in @nodes[step.node].links {
+    for at, via in @nodes[step.node].links {
+      invariant every queued in queue.items() { @is_step(start, reached, queued) }
+      invariant offered.has(start), stays_queued(offered, reached, queue.items())
+      invariant @leads_into(earlier, offered)
+      invariant every done in @nodes[step.node].links[..at] {
+        if can_leave(@links[done], step.node) {
+          @is_seen(reached, offered, @links[done].other_end(step.node))
+        }
+      }
+
       moves = @links[via].moves_to_leave(step.node) else continue
       node = @links[via].other_end(step.node)
       if @nodes[node].is_exhausted or reached.has(node) { continue }
@@ -95,17 +202,80 @@ fn Network.search(self, start: NodeId) -> (Map<NodeId, Step>, Step?) {
       is_goal = @nodes[node].spare_copies > 0
       order += 1
       queue.push(Step { node, via, cost, is_goal, order }, comes_first)
+      spec offered = offered.with_key(node)
     }
+
+    prove every at, link in @links {
+      if joins(link, step.node) and can_leave(link, step.node) {
+        @is_seen(reached, offered, link.other_end(step.node))
+      }
+    } by {
+      prove @nodes[step.node].links.has(LinkId(at))
+    }
+  }
+
+  prove every node: NodeId {
+    if offered.has(node) { reached.has(node) }
   }
 
   (reached, none)
 }
 
+fn Network.exhaust(edit self, reached: Map<NodeId, Step>) {
+  proved require @is_dead_end(reached)
+  proved require every node, _ in reached { @has(node) and @spare(node) == 0 }
+  claim @links == old @links, @nodes.size == old @nodes.size
+  claim every id: NodeId, node in @nodes {
+    node == Node {
+      ..(old @nodes)[Int(id)],
+      is_exhausted: (old self).is_cut_off(id) or reached.has(id),
+    }
+  }
+
+  for node, _ in reached { @nodes[node].is_exhausted = true }
+}
+
+fn Network.raise_prices(edit self, reached: Map<NodeId, Step>, goal: Step) {
+  claim @links == old @links, @nodes.size == old @nodes.size
+  claim every at, node in @nodes { node == Node { ..(old @nodes)[at], price: node.price } }
+
+  for node, step in reached { @nodes[node].price += goal.cost - step.cost }
+}
+
 // Takes the goal's spare copy, and shifts one student along each link back to the start.
-fn Network.follow_chain(edit self, reached: Map<NodeId, Step>, goal: Step) {
+fn Network.follow_chain(edit self, _start: NodeId, reached: Map<NodeId, Step>, goal: Step) {
+  proved require @is_course(_start), @is_tree(_start, reached)
+  proved require goal.is_goal, @is_step(_start, reached, goal)
+  claim @has_shape_of(old self)
+  claim every at, node in @nodes { node.is_exhausted == (old @nodes)[at].is_exhausted }
+  claim every node: NodeId { @total(node) == (old self).total(node) + Int(node == _start) }
+
   @nodes[goal.node].spare_copies -= 1
   var step = goal
   while step.via is some(via) {
+    invariant (old self).is_step(_start, reached, step)
+    invariant step == goal or reached.get(step.node) == step
+    invariant @links.size == old @links.size
+    invariant every at, link in @links {
+      link == Link { ..(old @links)[at], students: link.students }
+    }
+
+    // A link only changes once the chain has passed one of its ends.
+    invariant every at, link in @links {
+      link == (old @links)[at]
+        or (not (old self).is_cut_off(link.course)
+          and not (old self).is_cut_off(link.edition)
+          and max(rank(reached, link.course), rank(reached, link.edition))
+            > rank(reached, step.node))
+    }
+
+    // The chain's head is a course with a student too many, or an edition with a copy to give.
+    invariant every node: NodeId {
+      load(@links, node) - load(old @links, node)
+        == Int(node == goal.node)
+          + if node != step.node { 0 } else if (old self).is_course(node) { 1 } else { -1 }
+    }
+
     edit link = @links[via]
     if step.node == link.edition { link.students += 1 } else { link.students -= 1 }
     step = reached[link.other_end(step.node)]
