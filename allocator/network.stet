@@ -110,11 +110,6 @@ pub fn Network.place(edit self, course: NodeId) -> Bool {
   true
 }
 
-// Returns how many of a course's students have each edition, in the order of its `accept` calls.
-pub fn Network.shares(self, course: NodeId) -> List<Size> {
-  @nodes[course].links.map(link => @links[link].students)
-}
-
 // Returns whether a failed `place` found that no reshuffle can free a copy of this edition.
 pub fn Network.is_exhausted(self, edition: NodeId) -> Bool { @nodes[edition].is_exhausted }
 

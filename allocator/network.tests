@@ -14,6 +14,11 @@ fn build(
   (network, courses, editions)
 }
 
+// Returns how many of a course's students have each edition, in the order of its `accept` calls.
+fn Network.shares(self, course: NodeId) -> List<Size> {
+  @nodes[course].links.map(link => @links[link].students)
+}
+
 test "a spare copy is taken before a reservation is moved" {
   var (network, courses, _) = build([0, 1, 1], [[(0, 1), (1, 0)], [(0, 0), (2, 0)]])
   expect network.place(courses[1])

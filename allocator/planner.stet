@@ -8,7 +8,17 @@ import ./rules
 // The arrangement is in request order. `scarce` is the evidence that `audit.is_best` asks for.
 pub data Proposal { arrangement: Map<Text, Text>, scarce: Set<Text> }
 
-type Plan { network: Network, courses: Map<Text, NodeId>, editions: Map<Text, NodeId> }
+type Plan {
+  network: Network,
+  courses: Map<Text, NodeId>,
+  editions: Map<Text, NodeId>,
+  reserved: Shares,  // An entry for each of the network's links, in their order.
+  served: Set<Text>,
+}
+
+// The students who hold acceptable copies, the uncollected ones among those copies, and how many
+// of each edition are left.
+type Start { served: Set<Text>, reserved: Shares, spare: Map<Text, Int> }
 
 // Numbers of students, by course and edition.
 type Shares = Map<(Text, Text), Int>
@@ -17,58 +27,75 @@ type Shares = Map<(Text, Text), Int>
 pub fn propose(desk: Desk) -> Proposal {
   claim rules.is_in_request_order(desk, result.arrangement.keys())
 
-  var plan = Plan.new(desk), served = Set<Text>()
+  var plan = Plan.new(desk)
 
   // Promises go first, so that no newcomer can take the copy that one depends on.
   for student, course in desk.requests {
-    reservation = desk.reservations.get(student) else continue
-    if desk.can_use(student, reservation.barcode) or plan.place(course) { served.add(student) }
+    if desk.reservations.has(student) and not plan.served.has(student) {
+      plan.serve(student, course)
+    }
   }
 
   for student, course in desk.requests {
-    if not desk.reservations.has(student) and plan.place(course) { served.add(student) }
+    if not desk.reservations.has(student) { plan.serve(student, course) }
   }
 
   Proposal {
-    arrangement: hand_out(desk, served, plan.shares(desk)),
+    arrangement: hand_out(desk, plan.served, plan.shares()),
     scarce: plan.scarce_editions(),
   }
 }
 
-// Collected copies and their holders are left out of the network, so that no chain can move them.
-fn Plan.new(desk: Desk) -> Plan {
-  var spare = Map<Text, Int>(), reserved = Shares()
-  for _, edition in desk.copies { spare.increment(edition) }
-  for student, reservation in desk.reservations {
+// Collected copies and their holders are left out of the shares, so that no chain can move them.
+fn Start.new(desk: Desk) -> Start {
+  var served = Set<Text>(), reserved = empty_shares(desk), spare = count_copies(desk)
+  for student, course in desk.requests {
+    reservation = desk.reservations.get(student) else continue
     if not desk.can_use(student, reservation.barcode) { continue }
     edition = desk.copies[reservation.barcode]
+    served.add(student)
     spare[edition] -= 1
-    if reservation.status is :reserved { reserved.increment((desk.requests[student], edition)) }
+    if reservation.status is :reserved { reserved[(course, edition)] += 1 }
   }
 
-  var network = Network.new(), courses = Map<Text, NodeId>(), editions = Map<Text, NodeId>()
-  for course, accepted in desk.courses {
-    courses[course] = network.add_course()
-    for edition in accepted {
-      node =
-        editions.get_or_insert_by(edition, () => network.add_edition(spare.get(edition) else 0))
-      network.accept(courses[course], node, reserved.get((course, edition)) else 0)
-    }
-  }
-
-  Plan { network, courses, editions }
+  Start { served, reserved, spare }
 }
 
-fn Plan.place(edit self, course: Str) -> Bool { @network.place(@courses[course]) }
-
-fn Plan.shares(self, desk: Desk) -> Shares {
+fn empty_shares(desk: Desk) -> Shares {
   var shares = Shares()
   for course, accepted in desk.courses {
-    for at, students in @network.shares(@courses[course]) {
-      shares[(course, accepted[at])] = students
-    }
+    for edition in accepted { shares[(course, edition)] = 0 }
   }
 
+  shares
+}
+
+fn count_copies(desk: Desk) -> Map<Text, Int> {
+  var copies = Map<Text, Int>()
+  for _, edition in desk.copies { copies.increment(edition) }
+  copies
+}
+
+fn Plan.new(desk: Desk) -> Plan {
+  Start { served, reserved, spare } = Start.new(desk)
+  var network = Network.new(), courses = Map<Text, NodeId>(), editions = Map<Text, NodeId>()
+  for course, _ in desk.courses { courses[course] = network.add_course() }
+  for (course, edition), students in reserved {
+    node = editions.get_or_insert_by(edition, () => network.add_edition(spare.get(edition) else 0))
+    network.accept(courses[course], node, students)
+  }
+
+  Plan { network, courses, editions, reserved, served }
+}
+
+// Serves one more student, unless no reshuffle can.
+fn Plan.serve(edit self, student: Str, course: Str) {
+  if @network.place(@courses[course]) { @served.add(student) }
+}
+
+fn Plan.shares(self) -> Shares {
+  var shares = copy @reserved
+  for at, link in @network.links { shares.value_at(at) = link.students }
   shares
 }
 
