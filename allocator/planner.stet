@@ -1,8 +1,10 @@
 // Proposes an arrangement: puts the desk's records in a network, places the students in turn, and
 // then turns each course's shares of the editions into actual copies.
 
+part proofs/planner
+
 import ./desk { Desk }
-import ./network { Network, NodeId }
+import ./network { Network, NodeId, load }
 import ./rules
 
 // The arrangement is in request order. `scarce` is the evidence that `audit.is_best` asks for.
@@ -15,6 +17,8 @@ type Plan {
   reserved: Shares,  // An entry for each of the network's links, in their order.
   served: Set<Text>,
 }
+  claim @reserved.size == @network.links.size
+  claim is_wired(@network, @courses, @editions, @reserved.entry_list())
 
 // The students who hold acceptable copies, the uncollected ones among those copies, and how many
 // of each edition are left.
@@ -30,14 +34,30 @@ pub fn propose(desk: Desk) -> Proposal {
   var plan = Plan.new(desk)
 
   // Promises go first, so that no newcomer can take the copy that one depends on.
-  for student, course in desk.requests {
-    if desk.reservations.has(student) and not plan.served.has(student) {
-      plan.serve(student, course)
+  for student, _ in desk.requests {
+    invariant plan.is_for(desk)
+    invariant every other, _ in desk.requests {
+      if _rest.has(other) or not desk.reservations.has(other) {
+        plan.served.has(other) == rules.holds_acceptable_copy(desk, other)
+      } else {
+        plan.served.has(other) or plan.is_stuck(desk, other)
+      }
     }
+
+    if desk.reservations.has(student) and not plan.served.has(student) { plan.serve(desk, student) }
   }
 
-  for student, course in desk.requests {
-    if not desk.reservations.has(student) { plan.serve(student, course) }
+  for student, _ in desk.requests {
+    invariant plan.is_for(desk)
+    invariant every other, _ in desk.requests {
+      if _rest.has(other) and not desk.reservations.has(other) {
+        not plan.served.has(other)
+      } else {
+        plan.served.has(other) or plan.is_stuck(desk, other)
+      }
+    }
+
+    if not desk.reservations.has(student) { plan.serve(desk, student) }
   }
 
   Proposal {
@@ -48,20 +68,73 @@ pub fn propose(desk: Desk) -> Proposal {
 
 // Collected copies and their holders are left out of the shares, so that no chain can move them.
 fn Start.new(desk: Desk) -> Start {
+  claim every student: Text {
+    result.served.has(student) == rules.holds_acceptable_copy(desk, student)
+  }
+
+  claim has_each_pair(desk, result.reserved)
+  claim counts_students(desk, result.served, result.reserved.entry_list())
+  claim every edition: Text {
+    edition_total(result.reserved.entry_list(), edition) + (result.spare.get(edition) else 0)
+      == uncollected_copies(desk, edition)
+  }
+
   var served = Set<Text>(), reserved = empty_shares(desk), spare = count_copies(desk)
   for student, course in desk.requests {
+    spec all = desk.requests.entry_list()
+
+    invariant every other: Text {
+      served.has(other) == (rules.holds_acceptable_copy(desk, other) and not _rest.has(other))
+    }
+
+    invariant has_each_pair(desk, reserved)
+    invariant every name: Text {
+      course_total(reserved.entry_list(), name)
+          + collectors(desk, all, name)
+          - collectors(desk, _rest.entry_list(), name)
+        == tally(desk.requests, served.keys(), name)
+    }
+
+    invariant every name: Text {
+      edition_total(reserved.entry_list(), name) + (spare.get(name) else 0)
+        == uncollected_copies(desk, name) + collected_copies(desk, _rest.entry_list(), name)
+    }
+
     reservation = desk.reservations.get(student) else continue
     if not desk.can_use(student, reservation.barcode) { continue }
     edition = desk.copies[reservation.barcode]
+    spec keys = served.keys()
     served.add(student)
+    prove served.keys() == keys + [student]
+    prove every name: Text {
+      tally(desk.requests, served.keys(), name)
+        == tally(desk.requests, keys, name) + Int(name == course)
+    }
+
     spare[edition] -= 1
-    if reservation.status is :reserved { reserved[(course, edition)] += 1 }
+    prove is_settled(desk, student) == (reservation.status is :collected)
+    if reservation.status is :reserved {
+      spec before = reserved
+      reserved[(course, edition)] += 1
+      prove every name: Text {
+        course_total(reserved.entry_list(), name)
+          == course_total(before.entry_list(), name) + Int(name == course)
+      }
+
+      prove every name: Text {
+        edition_total(reserved.entry_list(), name)
+          == edition_total(before.entry_list(), name) + Int(name == edition)
+      }
+    }
   }
 
   Start { served, reserved, spare }
 }
 
 fn empty_shares(desk: Desk) -> Shares {
+  claim has_each_pair(desk, result)
+  claim every _, students in result { students == 0 }
+
   var shares = Shares()
   for course, accepted in desk.courses {
     for edition in accepted { shares[(course, edition)] = 0 }
@@ -71,26 +144,61 @@ fn empty_shares(desk: Desk) -> Shares {
 }
 
 fn count_copies(desk: Desk) -> Map<Text, Int> {
+  claim every edition: Text { (result.get(edition) else 0) == stock(desk, edition) }
+  claim every _, edition in desk.copies { result.has(edition) }
+
   var copies = Map<Text, Int>()
   for _, edition in desk.copies { copies.increment(edition) }
   copies
 }
 
 fn Plan.new(desk: Desk) -> Plan {
+  claim result.is_for(desk)
+  claim every student: Text {
+    result.served.has(student) == rules.holds_acceptable_copy(desk, student)
+  }
+
   Start { served, reserved, spare } = Start.new(desk)
   var network = Network.new(), courses = Map<Text, NodeId>(), editions = Map<Text, NodeId>()
-  for course, _ in desk.courses { courses[course] = network.add_course() }
+  for course, _ in desk.courses {
+    invariant network.links.is_empty(), is_wired(network, courses, editions, reserved.entry_list())
+    invariant every node in network.nodes { not node.is_exhausted }
+    invariant every name: Text {
+      courses.has(name) == (desk.courses.has(name) and not _rest.has(name))
+    }
+
+    courses[course] = network.add_course()
+  }
+
   for (course, edition), students in reserved {
+    invariant network.links.size == reserved.size - _rest.size()
+    invariant is_wired(network, courses, editions, reserved.entry_list())
+    invariant every node in network.nodes { not node.is_exhausted }
+    invariant every at, link in network.links { link.students == reserved.entry_list()[at].value }
+    invariant every name, node in editions { network.spare(node) == (spare.get(name) else 0) }
+
     node = editions.get_or_insert_by(edition, () => network.add_edition(spare.get(edition) else 0))
     network.accept(courses[course], node, students)
   }
 
+  proof loads_are_totals(network, courses, editions, reserved.entry_list(), reserved.entry_list())
   Plan { network, courses, editions, reserved, served }
 }
 
 // Serves one more student, unless no reshuffle can.
-fn Plan.serve(edit self, student: Str, course: Str) {
-  if @network.place(@courses[course]) { @served.add(student) }
+fn Plan.serve(edit self, desk: Desk, student: Str) {
+  proved require @is_for(desk), desk.requests.has(student), not @served.has(student)
+  claim @is_for(desk)
+  claim @served.has(student) or @is_stuck(desk, student)
+  claim every other: Text {
+    other == student or @served.has(other) == (old @served).has(other)
+  }
+
+  claim every other: Text {
+    if (old self).is_stuck(desk, other) { @is_stuck(desk, other) }
+  }
+
+  if @network.place(@courses[desk.requests[student]]) { @served.add(student) }
 }
 
 fn Plan.shares(self) -> Shares {

@@ -52,3 +52,8 @@ pub spec fn is_in_request_order(desk: Desk, students: [Text]) -> Bool {
 
 // The number of requests ahead of this student's, or -1 if they have none.
 pub spec fn turn(desk: Desk, student: Str) -> Int { desk.requests.position(student) else -1 }
+
+pub spec fn holds_acceptable_copy(desk: Desk, student: Str) -> Bool {
+  desk.reservations.get(student) is some(reservation)
+    and is_acceptable(desk, student, reservation.barcode)
+}
