@@ -60,10 +60,7 @@ pub fn propose(desk: Desk) -> Proposal {
     if not desk.reservations.has(student) { plan.serve(desk, student) }
   }
 
-  Proposal {
-    arrangement: hand_out(desk, plan.served, plan.shares()),
-    scarce: plan.scarce_editions(),
-  }
+  plan.proposal(desk)
 }
 
 // Collected copies and their holders are left out of the shares, so that no chain can move them.
@@ -201,7 +198,18 @@ fn Plan.serve(edit self, desk: Desk, student: Str) {
   if @network.place(@courses[desk.requests[student]]) { @served.add(student) }
 }
 
+fn Plan.proposal(self, desk: Desk) -> Proposal {
+  proved require @is_for(desk)
+  claim rules.is_in_request_order(desk, result.arrangement.keys())
+
+  shares = @shares()
+  proof shares_balance(self, desk, shares)
+  Proposal { arrangement: hand_out(desk, @served, shares), scarce: @scarce_editions() }
+}
+
 fn Plan.shares(self) -> Shares {
+  claim reads_links(result.entry_list(), @reserved.entry_list(), @network)
+
   var shares = copy @reserved
   for at, link in @network.links { shares.value_at(at) = link.students }
   shares
@@ -214,52 +222,188 @@ fn Plan.scarce_editions(self) -> Set<Text> {
 // Gives each served student their own copy if they can keep it, and otherwise the first free copy
 // of the first edition that their course has a share of.
 fn hand_out(desk: Desk, served: Set<Text>, take shares: Shares) -> Map<Text, Text> {
+  proved require is_balanced(desk, served, shares)
   claim rules.is_in_request_order(desk, result.keys())
+  claim every student: Text { result.has(student) == served.has(student) }
+  claim every student, barcode in result { may_get(desk, old shares, student, barcode) }
+  claim rules.shares_no_copy(result)
+  claim every barcode, edition in desk.copies {
+    if slack(desk, (old shares).entry_list(), edition) == 0 { rules.is_given(result, barcode) }
+  }
 
+  spec planned = shares
   kept = keep_reservations(desk, edit shares)
-  var shelves = free_copies(desk, Set.of(kept.values())), arrangement = Map<Text, Text>()
+  taken = Set.of(kept.values())
+  var shelves = free_copies(desk, taken), arrangement = Map<Text, Text>()
+  proof counts_the_needy(desk, served, kept)
+  proof counts_the_untaken(desk, kept, taken)
+  proof stocks_the_shelves(shelves, desk, taken)
+  spec var handed = SpecMap<Text, Text>()  // The student who got each copy from a shelf.
   for student, course in desk.requests {
     invariant rules.is_in_request_order(desk, arrangement.keys())
     invariant every given, _ in arrangement {
       rules.turn(desk, given) < desk.requests.size - _rest.size()
     }
 
+    invariant every name: Text {
+      arrangement.has(name) == (served.has(name) and not _rest.has(name))
+    }
+
+    invariant is_part_of(shares, planned)
+    invariant every name: Text {
+      course_total(shares.entry_list(), name) == needy(_rest.entry_list(), served, kept, name)
+    }
+
+    invariant every name: Text {
+      shelf(shelves, name).size - edition_total(shares.entry_list(), name)
+        == slack(desk, planned.entry_list(), name)
+    }
+
+    invariant has_the_rest(shelves, desk, taken, handed)
+    invariant is_dealt(desk, planned, kept, taken, handed, arrangement)
+
+    spec before = arrangement
     if kept.get(student) is some(barcode) {
       arrangement[student] = barcode
+      proof deals_kept_copy(desk, planned, kept, taken, handed, before, arrangement, student)
     } else if served.has(student) {
-      edition = desk.courses[course].first_where(edition => shares[(course, edition)] > 0)
-        else panic("a course has a share for each student who was placed")
-      shares[(course, edition)] -= 1
-      arrangement[student] = shelves[edition].pop_front() else panic("each share has a copy")
+      proof part_has_each_pair(desk, shares, planned)
+      edition = first_share(desk, shares, course)
+      proof totals_cover(shares, course, edition)
+      take_share(edit shares, course, edition)
+      spec stocked = shelves
+      barcode = take_copy(edit shelves, edition)
+      proof hands_over(stocked, shelves, desk, taken, handed, edition, barcode, student)
+      spec given = barcode
+      arrangement[student] = barcode
+      proof deals_free_copy(desk, planned, kept, taken, handed, before, arrangement, student, given)
+      spec handed = handed.with_entry(given, student)
     }
   }
 
+  proof part_has_each_pair(desk, shares, planned)
+  proof nothing_is_left(desk, shares)
+  proof dealt_in_full(desk, planned, kept, taken, handed, arrangement, shelves)
   arrangement
+}
+
+fn first_share(desk: Desk, shares: Shares, course: Str) -> Text {
+  proved require has_each_pair(desk, shares), course_total(shares.entry_list(), course) > 0
+  claim shares.get((course, result)) is some(students) and students > 0
+
+  desk.courses[course].first_where(edition => shares[(course, edition)] > 0)
+    else panic("a course has a share for each student who was placed")
+}
+
+fn take_copy(edit shelves: Map<Text, Deque<Text>>, edition: Str) -> Text {
+  proved require shelf(shelves, edition).size > 0
+  claim shelf(old shelves, edition) == [result] + shelf(shelves, edition)
+  claim every other: Text {
+    other == edition or shelf(shelves, other) == shelf(old shelves, other)
+  }
+
+  shelves[edition].pop_front() else panic("each share has a copy")
 }
 
 // Returns the reservations that stay as they are, and takes them out of the shares. If a course's
 // share of an edition has shrunk, its earliest requests are the ones that stay.
 fn keep_reservations(desk: Desk, edit shares: Shares) -> Map<Text, Text> {
+  proved require has_each_pair(desk, shares)
+  claim is_part_of(shares, old shares)
+  claim every student, barcode in result { can_keep(desk, old shares, student, barcode) }
+  claim every student, _ in desk.requests {
+    if is_settled(desk, student) { result.has(student) }
+  }
+
+  claim every course: Text {
+    course_total(shares.entry_list(), course) + tally(desk.requests, result.keys(), course)
+      == course_total((old shares).entry_list(), course)
+        + collectors(desk, desk.requests.entry_list(), course)
+  }
+
+  claim every edition: Text {
+    edition_total(shares.entry_list(), edition) + tally(desk.copies, result.values(), edition)
+      == edition_total((old shares).entry_list(), edition)
+        + collected_copies(desk, desk.requests.entry_list(), edition)
+  }
+
   var kept = Map<Text, Text>()
   for student, course in desk.requests {
+    spec all = desk.requests.entry_list()
+
+    invariant is_part_of(shares, old shares)
+    invariant every holder, barcode in kept {
+      can_keep(desk, old shares, holder, barcode) and not _rest.has(holder)
+    }
+
+    invariant every holder, _ in desk.requests {
+      if is_settled(desk, holder) { kept.has(holder) or _rest.has(holder) }
+    }
+
+    invariant every name: Text {
+      course_total(shares.entry_list(), name)
+          + tally(desk.requests, kept.keys(), name)
+          + collectors(desk, _rest.entry_list(), name)
+        == course_total((old shares).entry_list(), name) + collectors(desk, all, name)
+    }
+
+    invariant every name: Text {
+      edition_total(shares.entry_list(), name)
+          + tally(desk.copies, kept.values(), name)
+          + collected_copies(desk, _rest.entry_list(), name)
+        == edition_total((old shares).entry_list(), name) + collected_copies(desk, all, name)
+    }
+
     reservation = desk.reservations.get(student) else continue
     if not desk.can_use(student, reservation.barcode) { continue }
     if reservation.status is :reserved {
-      edit share = shares[(course, desk.copies[reservation.barcode])]
-      if share == 0 { continue }
-      share -= 1
+      edition = desk.copies[reservation.barcode]
+      if shares[(course, edition)] == 0 { continue }
+      take_share(edit shares, course, edition)
     }
 
+    prove is_settled(desk, student) == (reservation.status is :collected)
+    spec before = kept
     kept[student] = reservation.barcode
+    proof tallies_grow(desk, before, kept, student, reservation.barcode)
   }
 
   kept
 }
 
+fn take_share(edit shares: Shares, course: Str, edition: Str) {
+  proved require shares.get((course, edition)) is some(students) and students > 0
+  claim shares.get((course, edition)) == (old shares)[(course, edition)] - 1
+  claim every pair: (Text, Text) {
+    pair == (course, edition) or shares.get(pair) == (old shares).get(pair)
+  }
+
+  claim every name: Text {
+    course_total(shares.entry_list(), name)
+      == course_total((old shares).entry_list(), name) - Int(name == course)
+  }
+
+  claim every name: Text {
+    edition_total(shares.entry_list(), name)
+      == edition_total((old shares).entry_list(), name) - Int(name == edition)
+  }
+
+  shares[(course, edition)] -= 1
+}
+
 // Returns each edition's barcodes that aren't taken, in the order that they were added.
 fn free_copies(desk: Desk, taken: Set<Text>) -> Map<Text, Deque<Text>> {
+  claim every edition: Text {
+    shelf(result, edition) == untaken(desk.copies.entry_list(), taken, edition)
+  }
+
   var shelves = Map<Text, Deque<Text>>()
   for barcode, edition in desk.copies {
+    invariant every name: Text {
+      shelf(shelves, name)
+        == untaken(desk.copies.entry_list()[..desk.copies.size - _rest.size()], taken, name)
+    }
+
     if not taken.has(barcode) { shelves.get_or_insert(edition, Deque()).push_back(barcode) }
   }
 

@@ -57,3 +57,7 @@ pub spec fn holds_acceptable_copy(desk: Desk, student: Str) -> Bool {
   desk.reservations.get(student) is some(reservation)
     and is_acceptable(desk, student, reservation.barcode)
 }
+
+pub spec fn is_given(arrangement: Map<Text, Text>, barcode: Str) -> Bool {
+  any _, given in arrangement { given == barcode }
+}
