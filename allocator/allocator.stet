@@ -68,14 +68,12 @@ pub fn allocate(records: Desk) -> Allocation fails BrokenPromise {
   assignments = proposal.arrangement
   for student, _ in records.requests {
     reservation = records.reservations.get(student) else continue
-    if not assignments.has(student) and not records.can_use(student, reservation.barcode) {
-      fail BrokenPromise { student, reservation }
-    }
+    if not assignments.has(student) { fail BrokenPromise { student, reservation } }
   }
 
-  if not audit.is_best(records, assignments, proposal.scarce) {
-    panic("the planner's arrangement breaks a rule")
-  }
+  passes = audit.is_best(records, assignments, proposal.scarce)
+  prove passes
+  if not passes { panic("the planner's arrangement breaks a rule") }
 
   moves = find_moves(records, assignments)
   waiting = find_waiting(records, assignments)

@@ -11,6 +11,7 @@ import ./rules
 pub fn is_best(desk: Desk, arrangement: Map<Text, Text>, scarce: Set<Text>) -> Bool {
   claim if result { rules.is_allowed(desk, arrangement) }
   claim if result { rules.serves_the_most(desk, arrangement) }
+  claim if rules.is_allowed(desk, arrangement) and is_evidence(desk, arrangement, scarce) { result }
 
   holders = find_holders(arrangement) else return false
   if not arrangement.all((student, barcode) => desk.can_use(student, barcode)) { return false }
@@ -27,12 +28,43 @@ pub fn is_best(desk: Desk, arrangement: Map<Text, Text>, scarce: Set<Text>) -> B
   true
 }
 
+// Every copy of a scarce edition is given out, and whoever competes for them can use no other.
+pub spec fn is_evidence(desk: Desk, arrangement: Map<Text, Text>, scarce: Set<Text>) -> Bool {
+  (every barcode, edition in desk.copies {
+    if scarce.has(edition) { rules.is_given(arrangement, barcode) }
+  })
+    and every student, course in desk.requests {
+      if competes(desk, arrangement, scarce, student) {
+        every edition in desk.courses[course] { scarce.has(edition) }
+      }
+    }
+}
+
+// The student is waiting, or has a scarce copy that could be exchanged.
+pub spec fn competes(
+  desk: Desk,
+  arrangement: Map<Text, Text>,
+  scarce: Set<Text>,
+  student: Str,
+) -> Bool {
+  barcode = arrangement.get(student) else return true
+  is_scarce_copy(desk, scarce, barcode) and not desk.has_collected(student)
+}
+
 // Returns the student who has each barcode, or none if two students have the same one.
 fn find_holders(arrangement: Map<Text, Text>) -> Map<Text, Text>? {
-  claim if result is some(holders) { is_inverse(arrangement, holders) }
+  claim if result is some(holders) {
+    is_inverse(arrangement, holders)
+  } else {
+    not rules.shares_no_copy(arrangement)
+  }
 
   var holders = Map<Text, Text>()
   for student, barcode in arrangement {
+    invariant every held, holder in holders {
+      arrangement.get(holder) == held and not _rest.has(holder)
+    }
+
     if holders.has(barcode) { return none }
     holders[barcode] = student
   }
@@ -41,8 +73,9 @@ fn find_holders(arrangement: Map<Text, Text>) -> Map<Text, Text>? {
 }
 
 fn honors_reservations(desk: Desk, arrangement: Map<Text, Text>) -> Bool {
-  claim if result { rules.keeps_promises(desk, arrangement) }
-  claim if result { rules.leaves_collected_copies(desk, arrangement) }
+  claim result
+    == (rules.keeps_promises(desk, arrangement)
+      and rules.leaves_collected_copies(desk, arrangement))
 
   for student, reservation in desk.reservations {
     barcode = arrangement.get(student) else return false

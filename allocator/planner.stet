@@ -3,6 +3,7 @@
 
 part proofs/planner
 
+import ./audit
 import ./desk { Desk }
 import ./network { Network, NodeId, load }
 import ./rules
@@ -29,6 +30,10 @@ type Shares = Map<(Text, Text), Int>
 
 // A student whose reservation is unacceptable is left out if there's no other copy for them.
 pub fn propose(desk: Desk) -> Proposal {
+  claim rules.gives_acceptable_copies(desk, result.arrangement)
+  claim rules.shares_no_copy(result.arrangement)
+  claim honors_acceptable_reservations(desk, result.arrangement)
+  claim audit.is_evidence(desk, result.arrangement, result.scarce)
   claim rules.is_in_request_order(desk, result.arrangement.keys())
 
   var plan = Plan.new(desk)
@@ -61,6 +66,16 @@ pub fn propose(desk: Desk) -> Proposal {
   }
 
   plan.proposal(desk)
+}
+
+// Whoever holds an acceptable copy has one, and it's the same one if they've collected it.
+pub spec fn honors_acceptable_reservations(desk: Desk, arrangement: Map<Text, Text>) -> Bool {
+  every student, reservation in desk.reservations {
+    if rules.is_acceptable(desk, student, reservation.barcode) {
+      arrangement.get(student) is some(barcode)
+        and (reservation.status is :reserved or barcode == reservation.barcode)
+    }
+  }
 }
 
 // Collected copies and their holders are left out of the shares, so that no chain can move them.
@@ -200,11 +215,26 @@ fn Plan.serve(edit self, desk: Desk, student: Str) {
 
 fn Plan.proposal(self, desk: Desk) -> Proposal {
   proved require @is_for(desk)
+  proved require every student, _ in desk.requests {
+    @served.has(student) or @is_stuck(desk, student)
+  }
+
+  claim rules.gives_acceptable_copies(desk, result.arrangement)
+  claim rules.shares_no_copy(result.arrangement)
+  claim honors_acceptable_reservations(desk, result.arrangement)
+  claim audit.is_evidence(desk, result.arrangement, result.scarce)
   claim rules.is_in_request_order(desk, result.arrangement.keys())
 
   shares = @shares()
   proof shares_balance(self, desk, shares)
-  Proposal { arrangement: hand_out(desk, @served, shares), scarce: @scarce_editions() }
+  scarce = @scarce_editions()
+  proof scarce_is_closed(self, desk, shares, scarce)
+  arrangement = hand_out(desk, @served, shares)
+  prove every student, _ in desk.requests {
+    if audit.competes(desk, arrangement, scarce, student) { @is_stuck(desk, student) }
+  }
+
+  Proposal { arrangement, scarce }
 }
 
 fn Plan.shares(self) -> Shares {
@@ -216,6 +246,8 @@ fn Plan.shares(self) -> Shares {
 }
 
 fn Plan.scarce_editions(self) -> Set<Text> {
+  claim every edition: Text { result.has(edition) == @is_scarce(edition) }
+
   Set.of(@editions.keys().filter(edition => @network.is_exhausted(@editions[edition])))
 }
 

@@ -108,9 +108,7 @@ spec fn Plan.is_for(self, desk: Desk) -> Bool {
 
 // No reshuffle can find a copy for one more student of this one's course.
 spec fn Plan.is_stuck(self, desk: Desk, student: Str) -> Bool {
-  desk.requests.get(student) is some(course)
-    and @courses.get(course) is some(node)
-    and @network.is_cut_off(node)
+  desk.requests.get(student) is some(course) and @is_full(course)
 }
 
 // The shares are the links' numbers of students, under the names in `pairs`.
@@ -500,4 +498,37 @@ proof fn dealt_in_full(
   unfold is_dealt(desk, planned, kept, taken, handed, arrangement)
   unfold has_the_rest(shelves, desk, taken, handed)
   prove every _, barcode in kept { taken.has(barcode) }
+}
+
+spec fn Plan.is_scarce(self, edition: Str) -> Bool {
+  @editions.get(edition) is some(node) and @network.is_cut_off(node)
+}
+
+spec fn Plan.is_full(self, course: Str) -> Bool {
+  @courses.get(course) is some(node) and @network.is_cut_off(node)
+}
+
+// A scarce edition has nothing spare, and only goes to full courses, which accept no other.
+proof fn scarce_is_closed(plan: Plan, desk: Desk, shares: Shares, scarce: Set<Text>) {
+  require plan.is_for(desk),
+    reads_links(shares.entry_list(), plan.reserved.entry_list(), plan.network)
+  require every edition: Text { scarce.has(edition) == plan.is_scarce(edition) }
+  claim every edition: Text {
+    if scarce.has(edition) { slack(desk, shares.entry_list(), edition) == 0 }
+  }
+
+  claim every pair, students in shares {
+    if scarce.has(pair.1) and students > 0 { plan.is_full(pair.0) }
+  }
+
+  claim every course, editions in desk.courses {
+    if plan.is_full(course) {
+      every edition in editions { scarce.has(edition) }
+    }
+  }
+
+  shares_balance(plan, desk, shares)
+  prove every pair, _ in shares {
+    if plan.is_full(pair.0) { scarce.has(pair.1) }
+  }
 }
