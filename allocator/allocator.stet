@@ -5,6 +5,7 @@ pub module
 
 import ./audit
 import ./desk
+import ./network
 import ./planner
 import ./rules
 
@@ -56,6 +57,9 @@ pub fn allocate(records: Desk) -> Allocation fails BrokenPromise {
 
   claim if fails refusal { names_a_wrong_edition(records, refusal) }
 
+  claim never panics except [network.out_of_ids]
+  claim terminates
+
   // These go first, since the planner would give such a student a copy that another could use.
   for student, _ in records.requests {
     reservation = records.reservations.get(student) else continue
@@ -71,9 +75,12 @@ pub fn allocate(records: Desk) -> Allocation fails BrokenPromise {
     if not assignments.has(student) { fail BrokenPromise { student, reservation } }
   }
 
-  passes = audit.is_best(records, assignments, proposal.scarce)
-  prove passes
-  if not passes { panic("the planner's arrangement breaks a rule") }
+  prove rules.is_allowed(records, assignments)
+
+  // This is proved to pass. It still runs, as a second line of defense.
+  if not audit.is_best(records, assignments, proposal.scarce) {
+    panic("the planner's arrangement breaks a rule")
+  }
 
   moves = find_moves(records, assignments)
   waiting = find_waiting(records, assignments)

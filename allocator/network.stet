@@ -18,6 +18,11 @@ pub type Network { pub readonly nodes: List<Node>, pub readonly links: List<Link
     node.spare_copies == 0 or not (node.is_course or node.is_exhausted)
   }
 
+  // A price is the difference between the moves along two chains, so it can't overflow.
+  claim every node in @nodes {
+    if node.spare_copies > 0 { node.price == 0 } else { is_within(node.price, 2 * @nodes.size) }
+  }
+
   // No chain leads out of the exhausted nodes.
   claim every link in @links {
     if @is_cut_off(link.course) { @is_cut_off(link.edition) }
@@ -87,6 +92,9 @@ pub fn Network.accept(edit self, course: NodeId, edition: NodeId, reserved: Size
 // Finds a copy for one more student of this course. Returns false if no reshuffle can.
 pub fn Network.place(edit self, course: NodeId) -> Bool {
   require @nodes[course].is_course
+  proved require @has_few_copies()
+  claim never panics
+  claim terminates
   claim @has_shape_of(old self)
   claim every node: NodeId {
     @total(node) == (old self).total(node) + Int(result and node == course)
@@ -105,7 +113,7 @@ pub fn Network.place(edit self, course: NodeId) -> Bool {
     return false
   }
 
-  @raise_prices(reached, goal)
+  @raise_prices(course, reached, goal)
   @follow_chain(course, reached, goal)
   true
 }
@@ -135,6 +143,11 @@ pub spec fn load(links: [Link], node: NodeId) -> Int {
   links.sum(link => if link.course == node or link.edition == node { link.students } else { 0 })
 }
 
+// A Map holds no more than this, so a desk can't have more copies.
+pub spec fn Network.has_few_copies(self) -> Bool {
+  every link in @links { @total(link.edition) <= 1 << 32 }
+}
+
 // It has the same nodes and links, though their numbers may differ.
 pub spec fn Network.has_shape_of(self, other: Network) -> Bool {
   @nodes.size == other.nodes.size
@@ -150,13 +163,17 @@ pub spec fn Network.adds(self, before: Network, id: NodeId, node: Node) -> Bool 
 }
 
 fn Network.add_node(edit self, take node: Node) -> NodeId {
-  proved require node.links.is_empty(), not node.is_exhausted
+  proved require node.links.is_empty(), not node.is_exhausted, node.price == 0
   proved require node.spare_copies == 0 or not node.is_course
   claim @adds(old self, result, old node)
 
+  if @nodes.size == 1 << 32 { out_of_ids() }
   @nodes.push(node)
   NodeId.at(@nodes, @nodes.size - 1)
 }
+
+// The one panic that `allocate` allows. Such a desk would need hundreds of gigabytes.
+pub fn out_of_ids() -> never { panic("there are over 2^32 courses and editions") }
 
 // Dijkstra's search for the nearest edition with a spare copy. Returns the best step to each node
 // that it passed through, and the step to that edition if there is one.
@@ -165,11 +182,22 @@ fn Network.search(self, start: NodeId) -> (Map<NodeId, Step>, Step?) {
   claim @is_tree(start, result.0), result.0.has(start)
   claim if result.1 is some(goal) { goal.is_goal and @is_step(start, result.0, goal) }
   claim if result.1 is none { @is_dead_end(result.0) }
+  claim every _, step in result.0 { @counts_moves(start, step, @nodes.size) }
+  claim if result.1 is some(goal) { @counts_moves(start, goal, @nodes.size) }
+  claim never panics
+  claim terminates
 
   var reached = Map<NodeId, Step>(), queue = Heap<Step>(), order = 0
   queue.push(Step { node: start, via: none, cost: 0, is_goal: false, order }, comes_first)
   spec var offered = SpecSet<NodeId>().with_key(start)
+  spec var crossed: [LinkId] = []
   while queue.pop(comes_first) is some(step) {
+    decreases (@nodes.size - reached.size, queue.size)
+    invariant reached.size <= @nodes.size
+    invariant every _, best in reached { @counts_moves(start, best, reached.size) }
+    invariant every queued in queue.items() { @counts_moves(start, queued, reached.size) }
+    invariant order == crossed.size, crossed.all_distinct(via => via)
+    invariant every via in crossed { @touches(reached, via) }
     invariant @is_tree(start, reached)
     invariant every queued in queue.items() { @is_step(start, reached, queued) }
     invariant offered.has(start), stays_queued(offered, reached, queue.items())
@@ -179,11 +207,18 @@ fn Network.search(self, start: NodeId) -> (Map<NodeId, Step>, Step?) {
     if reached.has(step.node) { continue }
     spec earlier = reached
     reached[step.node] = step
+    proof pigeonhole_in_range(reached.keys(), node => Int(node), 0, @nodes.size)
 
     for at, via in @nodes[step.node].links {
       invariant every queued in queue.items() { @is_step(start, reached, queued) }
       invariant offered.has(start), stays_queued(offered, reached, queue.items())
       invariant @leads_into(earlier, offered)
+      invariant every queued in queue.items() { @counts_moves(start, queued, reached.size) }
+      invariant order == crossed.size, crossed.all_distinct(link => link)
+      invariant every link in crossed {
+        @touches(earlier, link) or @nodes[step.node].links[..at].has(link)
+      }
+
       invariant every done in @nodes[step.node].links[..at] {
         if can_leave(@links[done], step.node) {
           @is_seen(reached, offered, @links[done].other_end(step.node))
@@ -195,6 +230,9 @@ fn Network.search(self, start: NodeId) -> (Map<NodeId, Step>, Step?) {
       if @nodes[node].is_exhausted or reached.has(node) { continue }
       cost = step.cost + moves + @nodes[node].price - @nodes[step.node].price
       is_goal = @nodes[node].spare_copies > 0
+      prove not crossed.has(via)
+      proof pigeonhole_in_range(crossed, link => Int(link), 0, @links.size)
+      spec crossed = crossed + [via]
       order += 1
       queue.push(Step { node, via, cost, is_goal, order }, comes_first)
       spec offered = offered.with_key(node)
@@ -230,17 +268,39 @@ fn Network.exhaust(edit self, reached: Map<NodeId, Step>) {
   for node, _ in reached { @nodes[node].is_exhausted = true }
 }
 
-fn Network.raise_prices(edit self, reached: Map<NodeId, Step>, goal: Step) {
+fn Network.raise_prices(edit self, _start: NodeId, reached: Map<NodeId, Step>, goal: Step) {
+  proved require @spare(goal.node) > 0, @counts_moves(_start, goal, @nodes.size)
+  proved require every node, step in reached {
+    step.node == node and @spare(node) == 0 and @counts_moves(_start, step, @nodes.size)
+  }
+
+  claim never panics
   claim @links == old @links, @nodes.size == old @nodes.size
   claim every at, node in @nodes { node == Node { ..(old @nodes)[at], price: node.price } }
 
-  for node, step in reached { @nodes[node].price += goal.cost - step.cost }
+  for node, step in reached {
+    invariant @nodes.size == old @nodes.size
+    invariant every at, each in @nodes { each == Node { ..(old @nodes)[at], price: each.price } }
+    invariant every id: NodeId, each in @nodes {
+      each.price
+        == (old self).nodes[id].price
+          + if reached.get(id) is some(best) and not _rest.has(id) {
+            goal.cost - best.cost
+          } else {
+            0
+          }
+    }
+
+    @nodes[node].price += goal.cost - step.cost
+  }
 }
 
 // Takes the goal's spare copy, and shifts one student along each link back to the start.
 fn Network.follow_chain(edit self, _start: NodeId, reached: Map<NodeId, Step>, goal: Step) {
   proved require @is_course(_start), @is_tree(_start, reached)
-  proved require goal.is_goal, @is_step(_start, reached, goal)
+  proved require goal.is_goal, @is_step(_start, reached, goal), @has_few_copies()
+  claim never panics
+  claim terminates
   claim @has_shape_of(old self)
   claim every at, node in @nodes { node.is_exhausted == (old @nodes)[at].is_exhausted }
   claim every node: NodeId { @total(node) == (old self).total(node) + Int(node == _start) }
@@ -248,6 +308,7 @@ fn Network.follow_chain(edit self, _start: NodeId, reached: Map<NodeId, Step>, g
   @nodes[goal.node].spare_copies -= 1
   var step = goal
   while step.via is some(via) {
+    decreases rank(reached, step.node)
     invariant (old self).is_step(_start, reached, step)
     invariant step == goal or reached.get(step.node) == step
     invariant @links.size == old @links.size
@@ -271,6 +332,7 @@ fn Network.follow_chain(edit self, _start: NodeId, reached: Map<NodeId, Step>, g
           + if node != step.node { 0 } else if (old self).is_course(node) { 1 } else { -1 }
     }
 
+    proof load_has(old @links, Int(via))
     edit link = @links[via]
     if step.node == link.edition { link.students += 1 } else { link.students -= 1 }
     step = reached[link.other_end(step.node)]

@@ -85,6 +85,9 @@ fn Start.new(desk: Desk) -> Start {
   }
 
   claim has_each_pair(desk, result.reserved)
+  claim every _, students in result.reserved { students <= desk.requests.size }
+  claim every _, copies in result.spare { 0 <= copies <= desk.copies.size }
+  claim never panics
   claim counts_students(desk, result.served, result.reserved.entry_list())
   claim every edition: Text {
     edition_total(result.reserved.entry_list(), edition) + (result.spare.get(edition) else 0)
@@ -92,6 +95,7 @@ fn Start.new(desk: Desk) -> Start {
   }
 
   var served = Set<Text>(), reserved = empty_shares(desk), spare = count_copies(desk)
+  spec var held: [Text] = []
   for student, course in desk.requests {
     spec all = desk.requests.entry_list()
 
@@ -100,6 +104,18 @@ fn Start.new(desk: Desk) -> Start {
     }
 
     invariant has_each_pair(desk, reserved)
+    invariant every _, students in reserved { students <= desk.requests.size - _rest.size() }
+    invariant held.all_distinct(barcode => barcode)
+    invariant every other, _ in _rest {
+      if desk.reservations.get(other) is some(promise) { not held.has(promise.barcode) }
+    }
+
+    invariant every _, name in desk.copies { spare.has(name) }
+    invariant every name: Text {
+      (spare.get(name) else 0) == stock(desk, name) - tally(desk.copies, held, name)
+    }
+
+    invariant every _, copies in spare { 0 <= copies <= desk.copies.size }
     invariant every name: Text {
       course_total(reserved.entry_list(), name)
           + collectors(desk, all, name)
@@ -123,6 +139,8 @@ fn Start.new(desk: Desk) -> Start {
         == tally(desk.requests, keys, name) + Int(name == course)
     }
 
+    spec held = held + [reservation.barcode]
+    proof tally_fits_stock(desk, held, edition)
     spare[edition] -= 1
     prove is_settled(desk, student) == (reservation.status is :collected)
     if reservation.status is :reserved {
@@ -158,6 +176,7 @@ fn empty_shares(desk: Desk) -> Shares {
 fn count_copies(desk: Desk) -> Map<Text, Int> {
   claim every edition: Text { (result.get(edition) else 0) == stock(desk, edition) }
   claim every _, edition in desk.copies { result.has(edition) }
+  claim every _, copies in result { 0 <= copies <= desk.copies.size }
 
   var copies = Map<Text, Int>()
   for _, edition in desk.copies { copies.increment(edition) }
@@ -210,6 +229,7 @@ fn Plan.serve(edit self, desk: Desk, student: Str) {
     if (old self).is_stuck(desk, other) { @is_stuck(desk, other) }
   }
 
+  proof has_few_copies(self, desk)
   if @network.place(@courses[desk.requests[student]]) { @served.add(student) }
 }
 

@@ -5,7 +5,8 @@ part of network
 // Each node lists the links that end at it, and no others.
 spec fn Network.lists_its_links(self) -> Bool {
   (every id: NodeId, node in @nodes {
-    every via in node.links { @links.get(Int(via)) is some(link) and joins(link, id) }
+    node.links.all_distinct(via => via)
+      and every via in node.links { @links.get(Int(via)) is some(link) and joins(link, id) }
   })
     and every at, link in @links {
       at < 1 << 32
@@ -87,4 +88,22 @@ spec fn Network.is_dead_end(self, reached: Map<NodeId, Step>) -> Bool {
         reached.has(link.course) or @is_cut_off(link.course)
       }
   }
+}
+
+spec fn is_within(number: Int, limit: Int) -> Bool { -limit <= number <= limit }
+
+// Without the prices at its ends, a chain's cost is its moves, and each link makes at most one.
+spec fn Network.counts_moves(self, start: NodeId, step: Step, links: Int) -> Bool {
+  @has(start)
+    and @has(step.node)
+    and is_within(step.cost - @nodes[step.node].price + @nodes[start].price, links)
+}
+
+spec fn Network.touches(self, reached: Map<NodeId, Step>, via: LinkId) -> Bool {
+  @links.get(Int(via)) is some(link) and (reached.has(link.course) or reached.has(link.edition))
+}
+
+proof fn load_has(links: [Link], at: Int) {
+  require 0 <= at < links.size
+  claim links[at].students <= load(links, links[at].edition)
 }

@@ -532,3 +532,17 @@ proof fn scarce_is_closed(plan: Plan, desk: Desk, shares: Shares, scarce: Set<Te
     if plan.is_full(pair.0) { scarce.has(pair.1) }
   }
 }
+
+proof fn tally_fits_stock(desk: Desk, barcodes: [Text], edition: Text) {
+  require barcodes.all_distinct(barcode => barcode)
+  claim tally(desk.copies, barcodes, edition) <= stock(desk, edition)
+
+  tally_counts_records(desk.copies, barcodes, edition)
+}
+
+proof fn has_few_copies(plan: Plan, desk: Desk) {
+  require plan.is_for(desk)
+  claim plan.network.has_few_copies()
+
+  prove every _, node in plan.editions { plan.network.total(node) <= desk.copies.size }
+}
