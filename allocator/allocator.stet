@@ -43,6 +43,7 @@ BrokenPromise is Shown {
 pub fn allocate(records: Desk) -> Allocation fails BrokenPromise {
   claim if succeeds { rules.is_allowed(records, result.assignments) }
   claim if succeeds { rules.serves_the_most(records, result.assignments) }
+  claim if succeeds { rules.serves_in_turn(records, result.assignments) }
   claim if succeeds { lists_the_moves(records, result.assignments, result.moves) }
   claim if succeeds {
     lists_the_waiting(records, result.assignments, result.waiting)

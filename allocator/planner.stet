@@ -1,7 +1,7 @@
 // Proposes an arrangement: puts the desk's records in a network, places the students in turn, and
 // then turns each course's shares of the editions into actual copies.
 
-part proofs/planner
+part proofs/planner, proofs/shortage
 
 import ./audit
 import ./desk { Desk }
@@ -34,6 +34,7 @@ pub fn propose(desk: Desk) -> Proposal {
   claim rules.shares_no_copy(result.arrangement)
   claim honors_acceptable_reservations(desk, result.arrangement)
   claim audit.is_evidence(desk, result.arrangement, result.scarce)
+  claim rules.serves_in_turn(desk, result.arrangement)
   claim rules.is_in_request_order(desk, result.arrangement.keys())
 
   var plan = Plan.new(desk)
@@ -45,8 +46,14 @@ pub fn propose(desk: Desk) -> Proposal {
       if _rest.has(other) or not desk.reservations.has(other) {
         plan.served.has(other) == rules.holds_acceptable_copy(desk, other)
       } else {
-        plan.served.has(other) or plan.is_stuck(desk, other)
+        plan.is_decided(desk, other)
       }
+    }
+
+    invariant every served in plan.served {
+      rules.holds_acceptable_copy(desk, served)
+        or (desk.reservations.has(served)
+          and rules.turn(desk, served) < desk.requests.size - _rest.size())
     }
 
     if desk.reservations.has(student) and not plan.served.has(student) { plan.serve(desk, student) }
@@ -58,8 +65,12 @@ pub fn propose(desk: Desk) -> Proposal {
       if _rest.has(other) and not desk.reservations.has(other) {
         not plan.served.has(other)
       } else {
-        plan.served.has(other) or plan.is_stuck(desk, other)
+        plan.is_decided(desk, other)
       }
+    }
+
+    invariant every served in plan.served {
+      desk.reservations.has(served) or rules.turn(desk, served) < desk.requests.size - _rest.size()
     }
 
     if not desk.reservations.has(student) { plan.serve(desk, student) }
@@ -219,30 +230,35 @@ fn Plan.new(desk: Desk) -> Plan {
 // Serves one more student, unless no reshuffle can.
 fn Plan.serve(edit self, desk: Desk, student: Str) {
   proved require @is_for(desk), desk.requests.has(student), not @served.has(student)
+  proved require every served in @served { rules.is_ahead(desk, served, student) }
   claim @is_for(desk)
-  claim @served.has(student) or @is_stuck(desk, student)
+  claim @is_decided(desk, student)
   claim every other: Text {
     other == student or @served.has(other) == (old @served).has(other)
   }
 
   claim every other: Text {
-    if (old self).is_stuck(desk, other) { @is_stuck(desk, other) }
+    if (old self).is_decided(desk, other) { @is_decided(desk, other) }
   }
 
   proof has_few_copies(self, desk)
-  if @network.place(@courses[desk.requests[student]]) { @served.add(student) }
+  if @network.place(@courses[desk.requests[student]]) {
+    @served.add(student)
+    proof still_would_displace(desk, (old @served).keys(), @served.keys())
+  } else {
+    proof stuck_would_displace(self, desk, student)
+  }
 }
 
 fn Plan.proposal(self, desk: Desk) -> Proposal {
   proved require @is_for(desk)
-  proved require every student, _ in desk.requests {
-    @served.has(student) or @is_stuck(desk, student)
-  }
+  proved require every student, _ in desk.requests { @is_decided(desk, student) }
 
   claim rules.gives_acceptable_copies(desk, result.arrangement)
   claim rules.shares_no_copy(result.arrangement)
   claim honors_acceptable_reservations(desk, result.arrangement)
   claim audit.is_evidence(desk, result.arrangement, result.scarce)
+  claim rules.serves_in_turn(desk, result.arrangement)
   claim rules.is_in_request_order(desk, result.arrangement.keys())
 
   shares = @shares()
@@ -254,6 +270,7 @@ fn Plan.proposal(self, desk: Desk) -> Proposal {
     if audit.competes(desk, arrangement, scarce, student) { @is_stuck(desk, student) }
   }
 
+  proof still_would_displace(desk, @served.keys(), arrangement.keys())
   Proposal { arrangement, scarce }
 }
 

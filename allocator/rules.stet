@@ -30,11 +30,15 @@ pub spec fn leaves_collected_copies(desk: Desk, arrangement: Map<Text, Text>) ->
   }
 }
 
-pub spec fn is_allowed(desk: Desk, arrangement: Map<Text, Text>) -> Bool {
+// It keeps every rule, except that it may leave out someone who was promised a book.
+pub spec fn is_possible(desk: Desk, arrangement: Map<Text, Text>) -> Bool {
   gives_acceptable_copies(desk, arrangement)
     and shares_no_copy(arrangement)
-    and keeps_promises(desk, arrangement)
     and leaves_collected_copies(desk, arrangement)
+}
+
+pub spec fn is_allowed(desk: Desk, arrangement: Map<Text, Text>) -> Bool {
+  is_possible(desk, arrangement) and keeps_promises(desk, arrangement)
 }
 
 pub spec fn serves_the_most(desk: Desk, arrangement: Map<Text, Text>) -> Bool {
@@ -60,4 +64,33 @@ pub spec fn holds_acceptable_copy(desk: Desk, student: Str) -> Bool {
 
 pub spec fn is_given(arrangement: Map<Text, Text>, barcode: Str) -> Bool {
   any _, given in arrangement { given == barcode }
+}
+
+// Holders of acceptable copies come first, then other holders, and then newcomers. Each of those
+// groups is in request order.
+pub spec fn is_ahead(desk: Desk, student: Str, other: Str) -> Bool {
+  group(desk, student) < group(desk, other)
+    or (group(desk, student) == group(desk, other) and turn(desk, student) < turn(desk, other))
+}
+
+spec fn group(desk: Desk, student: Str) -> Int {
+  if holds_acceptable_copy(desk, student) { return 0 }
+  if desk.reservations.has(student) { 1 } else { 2 }
+}
+
+// Any way to serve this student leaves out one of the served students who are ahead of them.
+pub spec fn would_displace(desk: Desk, served: [Text], student: Str) -> Bool {
+  opaque
+  every other: Map<Text, Text> {
+    if is_possible(desk, other) and other.has(student) {
+      any loser in served { is_ahead(desk, loser, student) and not other.has(loser) }
+    }
+  }
+}
+
+// Nobody is left out for the sake of someone who's behind them.
+pub spec fn serves_in_turn(desk: Desk, arrangement: Map<Text, Text>) -> Bool {
+  every student, _ in desk.requests {
+    arrangement.has(student) or would_displace(desk, arrangement.keys(), student)
+  }
 }

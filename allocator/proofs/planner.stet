@@ -528,8 +528,19 @@ proof fn scarce_is_closed(plan: Plan, desk: Desk, shares: Shares, scarce: Set<Te
   }
 
   shares_balance(plan, desk, shares)
-  prove every pair, _ in shares {
-    if plan.is_full(pair.0) { scarce.has(pair.1) }
+  full_accepts_only_scarce(plan, desk)
+}
+
+proof fn full_accepts_only_scarce(plan: Plan, desk: Desk) {
+  require plan.is_for(desk)
+  claim every course, editions in desk.courses {
+    if plan.is_full(course) {
+      every edition in editions { plan.is_scarce(edition) }
+    }
+  }
+
+  prove every pair, _ in plan.reserved {
+    if plan.is_full(pair.0) { plan.is_scarce(pair.1) }
   }
 }
 
