@@ -56,7 +56,12 @@ pub fn allocate(records: Desk) -> Allocation fails BrokenPromise {
   claim if succeeds { rules.is_in_request_order(records, result.moves.keys()) }
   claim if succeeds { rules.is_in_request_order(records, result.waiting) }
 
+  claim fails == rules.has_no_answer(records)
   claim if fails refusal { names_a_wrong_edition(records, refusal) }
+  claim if fails refusal {
+    refusal.reservation.status is :collected
+      or rules.is_first_without_a_copy(records, refusal.student)
+  }
 
   claim never panics except [network.out_of_ids]
   claim terminates
@@ -71,9 +76,18 @@ pub fn allocate(records: Desk) -> Allocation fails BrokenPromise {
 
   proposal = planner.propose(records)
   assignments = proposal.arrangement
+  prove rules.is_possible(records, assignments)
   for student, _ in records.requests {
+    invariant every earlier, _ in records.reservations {
+      assignments.has(earlier)
+        or rules.turn(records, earlier) >= records.requests.size - _rest.size()
+    }
+
     reservation = records.reservations.get(student) else continue
-    if not assignments.has(student) { fail BrokenPromise { student, reservation } }
+    if not assignments.has(student) {
+      proof refusal_is_forced(records, assignments, student)
+      fail BrokenPromise { student, reservation }
+    }
   }
 
   prove rules.is_allowed(records, assignments)
@@ -153,4 +167,15 @@ spec fn lists_the_waiting(records: Desk, assignments: Map<Text, Text>, waiting: 
   (every student in waiting {
     records.requests.has(student) and not assignments.has(student)
   }) and (every student, _ in records.requests { assignments.has(student) or waiting.has(student) })
+}
+
+// Only holders are ahead of a holder, so serving this one would break another promise.
+proof fn refusal_is_forced(records: Desk, assignments: Map<Text, Text>, student: Text) {
+  require records.reservations.has(student)
+  require rules.would_displace(records, assignments.keys(), student)
+  require rules.serves_all_ahead(records, assignments, student)
+  claim rules.has_no_answer(records)
+  claim rules.is_first_without_a_copy(records, student)
+
+  unfold rules.would_displace(records, assignments.keys(), student)
 }
