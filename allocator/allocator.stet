@@ -92,7 +92,7 @@ pub fn allocate(records: Desk) -> Allocation fails BrokenPromise {
 
   prove rules.is_allowed(records, assignments)
 
-  // This is proved to pass. It still runs, as a second line of defense.
+  // This is proved to pass. It still runs, as a check that doesn't rest on the planner's proofs.
   if not audit.is_best(records, assignments, proposal.scarce) {
     panic("the planner's arrangement breaks a rule")
   }

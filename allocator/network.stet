@@ -189,8 +189,8 @@ fn Network.search(self, start: NodeId) -> (Map<NodeId, Step>, Step?) {
 
   var reached = Map<NodeId, Step>(), queue = Heap<Step>(), order = 0
   queue.push(Step { node: start, via: none, cost: 0, is_goal: false, order }, comes_first)
-  spec var offered = SpecSet<NodeId>().with_key(start)
-  spec var crossed: [LinkId] = []
+  spec var offered = SpecSet<NodeId>().with_key(start)  // The nodes that were ever queued.
+  spec var crossed: [LinkId] = []  // No link is queued twice, so `order` can't overflow.
   while queue.pop(comes_first) is some(step) {
     decreases (@nodes.size - reached.size, queue.size)
     invariant reached.size <= @nodes.size
@@ -268,6 +268,7 @@ fn Network.exhaust(edit self, reached: Map<NodeId, Step>) {
   for node, _ in reached { @nodes[node].is_exhausted = true }
 }
 
+// Here and below, `_start` is only for the proofs.
 fn Network.raise_prices(edit self, _start: NodeId, reached: Map<NodeId, Step>, goal: Step) {
   proved require @spare(goal.node) > 0, @counts_moves(_start, goal, @nodes.size)
   proved require every node, step in reached {

@@ -106,7 +106,7 @@ fn Start.new(desk: Desk) -> Start {
   }
 
   var served = Set<Text>(), reserved = empty_shares(desk), spare = count_copies(desk)
-  spec var held: [Text] = []
+  spec var held: [Text] = []  // The barcodes that have been counted so far.
   for student, course in desk.requests {
     spec all = desk.requests.entry_list()
 
@@ -154,19 +154,7 @@ fn Start.new(desk: Desk) -> Start {
     proof tally_fits_stock(desk, held, edition)
     spare[edition] -= 1
     prove is_settled(desk, student) == (reservation.status is :collected)
-    if reservation.status is :reserved {
-      spec before = reserved
-      reserved[(course, edition)] += 1
-      prove every name: Text {
-        course_total(reserved.entry_list(), name)
-          == course_total(before.entry_list(), name) + Int(name == course)
-      }
-
-      prove every name: Text {
-        edition_total(reserved.entry_list(), name)
-          == edition_total(before.entry_list(), name) + Int(name == edition)
-      }
-    }
+    if reservation.status is :reserved { add_to_share(edit reserved, course, edition, 1) }
   }
 
   Start { served, reserved, spare }
@@ -339,7 +327,7 @@ fn hand_out(desk: Desk, served: Set<Text>, take shares: Shares) -> Map<Text, Tex
       proof part_has_each_pair(desk, shares, planned)
       edition = first_share(desk, shares, course)
       proof totals_cover(shares, course, edition)
-      take_share(edit shares, course, edition)
+      add_to_share(edit shares, course, edition, -1)
       spec stocked = shelves
       barcode = take_copy(edit shelves, edition)
       proof hands_over(stocked, shelves, desk, taken, handed, edition, barcode, student)
@@ -428,7 +416,7 @@ fn keep_reservations(desk: Desk, edit shares: Shares) -> Map<Text, Text> {
     if reservation.status is :reserved {
       edition = desk.copies[reservation.barcode]
       if shares[(course, edition)] == 0 { continue }
-      take_share(edit shares, course, edition)
+      add_to_share(edit shares, course, edition, -1)
     }
 
     prove is_settled(desk, student) == (reservation.status is :collected)
@@ -440,24 +428,25 @@ fn keep_reservations(desk: Desk, edit shares: Shares) -> Map<Text, Text> {
   kept
 }
 
-fn take_share(edit shares: Shares, course: Str, edition: Str) {
-  proved require shares.get((course, edition)) is some(students) and students > 0
-  claim shares.get((course, edition)) == (old shares)[(course, edition)] - 1
+fn add_to_share(edit shares: Shares, course: Str, edition: Str, change: Int) {
+  proved require shares.get((course, edition)) is some(students)
+    and 0 <= students + change <= Int.max_value()
+  claim shares.get((course, edition)) == (old shares)[(course, edition)] + change
   claim every pair: (Text, Text) {
     pair == (course, edition) or shares.get(pair) == (old shares).get(pair)
   }
 
   claim every name: Text {
     course_total(shares.entry_list(), name)
-      == course_total((old shares).entry_list(), name) - Int(name == course)
+      == course_total((old shares).entry_list(), name) + if name == course { change } else { 0 }
   }
 
   claim every name: Text {
     edition_total(shares.entry_list(), name)
-      == edition_total((old shares).entry_list(), name) - Int(name == edition)
+      == edition_total((old shares).entry_list(), name) + if name == edition { change } else { 0 }
   }
 
-  shares[(course, edition)] -= 1
+  shares[(course, edition)] += change
 }
 
 // Returns each edition's barcodes that aren't taken, in the order that they were added.
