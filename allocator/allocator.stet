@@ -176,6 +176,4 @@ proof fn refusal_is_forced(records: Desk, assignments: Map<Text, Text>, student:
   require rules.serves_all_ahead(records, assignments, student)
   claim rules.has_no_answer(records)
   claim rules.is_first_without_a_copy(records, student)
-
-  unfold rules.would_displace(records, assignments.keys(), student)
 }

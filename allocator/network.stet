@@ -280,8 +280,6 @@ fn Network.raise_prices(edit self, _start: NodeId, reached: Map<NodeId, Step>, g
   claim every at, node in @nodes { node == Node { ..(old @nodes)[at], price: node.price } }
 
   for node, step in reached {
-    invariant @nodes.size == old @nodes.size
-    invariant every at, each in @nodes { each == Node { ..(old @nodes)[at], price: each.price } }
     invariant every id: NodeId, each in @nodes {
       each.price
         == (old self).nodes[id].price

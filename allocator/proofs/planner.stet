@@ -139,13 +139,6 @@ proof fn loads_are_totals(
 
   claim every edition, node in editions {
     load(network.links, node) == edition_total(shares, edition)
-  } by {
-    sums_agree(
-      network.links,
-      link => if link.course == node or link.edition == node { link.students } else { 0 },
-      shares,
-      share => if share.key.1 == edition { share.value } else { 0 },
-    )
   }
 }
 
@@ -209,9 +202,6 @@ proof fn tallies_grow(
     tally(desk.copies, after.values(), edition)
       == tally(desk.copies, before.values(), edition) + Int(desk.copies.get(barcode) == edition)
   }
-
-  prove after.keys() == before.keys() + [student]
-  prove after.values() == before.values() + [barcode]
 }
 
 // Counting distinct keys is the same as counting their records.
@@ -375,36 +365,6 @@ proof fn stocks_the_shelves(shelves: Map<Text, Deque<Text>>, desk: Desk, taken: 
   }
 
   claim has_the_rest(shelves, desk, taken, SpecMap<Text, Text>())
-
-  prove every edition: Text { shelf(shelves, edition).all_distinct(barcode => barcode) } by {
-    lists_the_untaken(desk.copies.entry_list(), taken, edition)
-  }
-
-  prove every edition: Text {
-    every barcode: Text {
-      shelf(shelves, edition).has(barcode)
-        == (desk.copies.get(barcode) == edition and not taken.has(barcode))
-    }
-  } by {
-    lists_the_untaken(desk.copies.entry_list(), taken, edition)
-  }
-
-  unfold has_the_rest(shelves, desk, taken, SpecMap<Text, Text>())
-}
-
-proof fn lists_the_untaken(copies: [MapEntry<Text, Text>], taken: Set<Text>, edition: Text) {
-  require copies.all_distinct(entry => entry.key)
-  claim untaken(copies, taken, edition).all_distinct(barcode => barcode)
-  claim every barcode in untaken(copies, taken, edition) {
-    not taken.has(barcode)
-      and any entry in copies { entry.key == barcode and entry.value == edition }
-  }
-
-  claim every entry in copies {
-    if entry.value == edition and not taken.has(entry.key) {
-      untaken(copies, taken, edition).has(entry.key)
-    }
-  }
 }
 
 // Each copy in the arrangement is one that its student may get, and was kept or came from a shelf.
@@ -444,9 +404,6 @@ proof fn deals_kept_copy(
   }
 
   claim is_dealt(desk, planned, kept, taken, handed, after)
-
-  unfold is_dealt(desk, planned, kept, taken, handed, before)
-  unfold is_dealt(desk, planned, kept, taken, handed, after)
 }
 
 proof fn deals_free_copy(
@@ -468,9 +425,6 @@ proof fn deals_free_copy(
   require after.get(student) == barcode,
     every name: Text { name == student or after.get(name) == before.get(name) }
   claim is_dealt(desk, planned, kept, taken, handed.with_entry(barcode, student), after)
-
-  unfold is_dealt(desk, planned, kept, taken, handed, before)
-  unfold is_dealt(desk, planned, kept, taken, handed.with_entry(barcode, student), after)
 }
 
 proof fn dealt_in_full(
@@ -494,10 +448,6 @@ proof fn dealt_in_full(
   } by {
     prove if shelf(shelves, edition).size == 0 { not shelf(shelves, edition).has(barcode) }
   }
-
-  unfold is_dealt(desk, planned, kept, taken, handed, arrangement)
-  unfold has_the_rest(shelves, desk, taken, handed)
-  prove every _, barcode in kept { taken.has(barcode) }
 }
 
 spec fn Plan.is_scarce(self, edition: Str) -> Bool {
@@ -528,7 +478,6 @@ proof fn scarce_is_closed(plan: Plan, desk: Desk, shares: Shares, scarce: Set<Te
   }
 
   shares_balance(plan, desk, shares)
-  full_accepts_only_scarce(plan, desk)
 }
 
 proof fn full_accepts_only_scarce(plan: Plan, desk: Desk) {
@@ -537,10 +486,6 @@ proof fn full_accepts_only_scarce(plan: Plan, desk: Desk) {
     if plan.is_full(course) {
       every edition in editions { plan.is_scarce(edition) }
     }
-  }
-
-  prove every pair, _ in plan.reserved {
-    if plan.is_full(pair.0) { plan.is_scarce(pair.1) }
   }
 }
 
@@ -554,6 +499,4 @@ proof fn tally_fits_stock(desk: Desk, barcodes: [Text], edition: Text) {
 proof fn has_few_copies(plan: Plan, desk: Desk) {
   require plan.is_for(desk)
   claim plan.network.has_few_copies()
-
-  prove every _, node in plan.editions { plan.network.total(node) <= desk.copies.size }
 }

@@ -14,7 +14,6 @@ proof fn stuck_would_displace(plan: Plan, desk: Desk, student: Text) {
   require every served in plan.served { rules.is_ahead(desk, served, student) }
   claim rules.would_displace(desk, plan.served.keys(), student)
 
-  unfold rules.would_displace(desk, plan.served.keys(), student)
   prove every other: Map<Text, Text> {
     if rules.is_possible(desk, other) and other.has(student) {
       any loser in plan.served.keys() { not other.has(loser) }
@@ -28,9 +27,6 @@ proof fn still_would_displace(desk: Desk, served: [Text], more: [Text]) {
   require every student in served { more.has(student) }
   claim every student: Text {
     if rules.would_displace(desk, served, student) { rules.would_displace(desk, more, student) }
-  } by {
-    unfold rules.would_displace(desk, served, student)
-    unfold rules.would_displace(desk, more, student)
   }
 }
 
@@ -165,8 +161,6 @@ proof fn courses_add_up(desk: Desk, served: Set<Text>, shares: [Share], courses:
   prove courses == earlier + [last], not earlier.has(last)
   prove shares_of_courses(shares, courses)
     == shares_of_courses(shares, earlier) + course_total(shares, last)
-  prove placed_in(desk, served, courses)
-    == placed_in(desk, served, earlier) + placed_in(desk, served, [last])
 }
 
 proof fn editions_add_up(desk: Desk, shares: [Share], editions: [Text]) {
