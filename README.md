@@ -69,18 +69,31 @@ The `add_` methods fail with a `BadRecord` for a duplicate or an unknown name, a
 
 ## How sure it is
 
-**Checked on every call, by a check that's proved.** The search itself isn't proved. `allocate` audits the search's answer, and would panic sooner than return a wrong one. It's proved that in any answer that passes:
+The proofs cover the library, from the calls that fill a `Desk` to the answer that `allocate` returns. They don't cover the command.
+
+**Proved of a `Desk`.**
+- It starts empty. Each copy, edition, request and reservation is stored as given, after the earlier ones, which stay as they were. Accepting an edition again changes nothing.
+- A record is refused only if it repeats a barcode or a student, names something unknown, or promises a copy that's already promised. Such a record is always refused, and changes nothing.
+
+**Proved of every allocation.**
 - Everyone who was promised a book has one, and a collected copy stays with its student.
 - Each copy that's assigned is the desk's, is in an edition that the student's course accepts, and goes to only one student.
 - No other arrangement that keeps those rules serves more students.
-
-**Proved.**
+- A waiting student could only be served by leaving out someone who now has a book, and who was promised one or asked earlier.
 - The moves are exactly the reservations whose copy changed, and those waiting are exactly the students who asked and got none.
-- `allocate` only refuses if some reservation is for an edition that the student's course doesn't accept.
-- A `Desk` never has a copy promised twice, or a request or reservation that names something unknown.
+- The assignments, the moves and those waiting are each in request order, with nobody listed twice.
+
+**Proved of a refusal.**
+- `allocate` refuses exactly when no arrangement keeps the rules.
+- It names a student and their own reservation, whose edition their course doesn't accept.
+- If that copy is uncollected, the student can't be served along with the holders of acceptable copies and the other holders who asked earlier, though all of those can be served.
+
+**Proved of the search.** `allocate` always ends with an allocation or a refusal. It never panics, unless the desk has over 2^32 courses and editions. Running out of memory isn't covered, and nor is how long it takes. It still audits each answer as it runs, and that audit is proved to pass.
 
 **Only tested.**
-- That the search always passes the audit, that it prefers earlier requests and then fewer moves, and that it only refuses when no arrangement keeps the rules. These are compared with brute force on small desks, and with a slow model on larger ones.
+- That it moves the fewest reservations. This is compared with brute force on small desks, and with a slow model on larger ones.
+- Which of a course's holders moves, which of an edition's copies goes out, and who's named if several students have collected unacceptable copies. These are checked on randomly drawn desks.
 - That the same input gives the same answer.
-- That a `Desk` records what it's given, and all of the command: reading the files and printing the report.
+- Which `BadRecord` a refused record gets, and the wording of every message.
+- All of the command: reading the files, printing the report and the exit codes.
 - Speed. 50,000 students take under a second. A million, in courses that overlap at random, took about 35 seconds and 750 MB.
