@@ -52,6 +52,27 @@ test "a name can't forge a line of the report" with scenarios {
   })
 }
 
+test "an edition that was pasted with invisible padding still serves a student" with scenarios {
+  edition = each("biology-3e\u{a0}", "\u{200e} biology-3e", " \"biology-3e\" ")
+  with_demo(() => {
+    write_file("copies.csv", "barcode,edition\nB201,{edition}\n")
+    write_file("requests.csv", "student,course\nfay,BIO100\n")
+    write_file("reservations.csv", "student,barcode,status\n")
+    stdout = "Assignments: 1\n  fay  B201  biology-3e  new\n\nMoves: 0\n\nWaiting: 0\n"
+    expect run_command(all_files) == CommandResult { stdout }
+  })
+}
+
+test "invisible padding doesn't turn a collected copy into a second one" with scenarios {
+  with_demo(() => {
+    write_file("copies.csv", "barcode,edition\nB201,biology-3e\nB201\u{a0},biology-3e\n")
+    write_file("requests.csv", "student,course\ncy,BIO100\nfay,BIO100\n")
+    write_file("reservations.csv", "student,barcode,status\ncy,B201,collected\n")
+    stderr = "allocate: copies.csv:3: copy B201 is listed twice\n"
+    expect run_command(all_files) == CommandResult { exit_code: 2, stderr }
+  })
+}
+
 test "a promise that can't be kept exits with 1" with scenarios {
   (rows, obstacle) = each(
     ("eve,C103,collected\n", "it's already collected"),
