@@ -1,3 +1,5 @@
+import random
+
 fn loaded_desk() -> Desk {
   var desk = Desk.new()
   load(edit desk, :copies, "barcode,edition\nc1,8e\nc2,9e\n")
@@ -56,4 +58,64 @@ test "damaged input is read or refused, and never causes a panic" (position: u16
   index = Int(position) % input.size
   if new_byte is some(byte) { input[index] = byte } else { input.truncate(index) }
   _ = complaint(:reservations, input.utf8_lossy())
+}
+
+// A file's rows, header first.
+type Rows = List<List<Text>>
+
+// The rows of each sheet, for a desk whose names are odd but have no padding of their own.
+fn odd_rows(sheet: Sheet) -> Rows {
+  (edition, student) = ("Calculus,\u{a0}\"8e\"", "葛\u{e0100}")
+  match sheet {
+    :copies => [["barcode", "edition"], ["c 1", edition], ["C\n1", "9e"]]
+    :courses => [["course", "edition"], ["Économie", "9e"], ["Économie", edition]]
+    :requests => [["student", "course"], [student, "Économie"], ["葛", "Économie"]]
+    :reservations => [
+      ["student", "barcode", "status"],
+      ["葛", "c 1", "collected"],
+      [student, "C\n1", "reserved"],
+    ]
+  }
+}
+
+// What the desk holds of a sheet, as rows without a header.
+fn stored_rows(desk: Desk, sheet: Sheet) -> Rows {
+  match sheet {
+    :copies => desk.copies.map((barcode, edition) => [barcode, edition])
+    :courses => desk.courses.keys()
+      .flat_map(course => { desk.courses[course].map(edition => [course, edition]) })
+    :requests => desk.requests.map((student, course) => [student, course])
+    :reservations =>
+      desk.reservations.map((student, held) => { [student, held.barcode, "{held.status.name}"] })
+  }
+}
+
+// Spaces of several kinds, and the zero-width and direction marks that come with pasted text.
+const unseen = " \t\u{b}\u{a0}\u{ad}\u{61c}\u{2009}\u{200b}\u{200e}\u{200f}\u{202a}\u{202c}"
+  + "\u{202f}\u{2060}\u{2066}\u{2069}\u{3000}\u{feff}"
+
+// Draws a few of these characters, or none.
+fn draw_padding(edit rng: random.Rng, characters: Str) -> Text {
+  rng.sample(characters.char_list(), rng.below(3)).map(character => "{character}").join("")
+}
+
+// Draws one of the ways to write a cell.
+fn draw_cell(edit rng: random.Rng, value: Str) -> Text {
+  padded = draw_padding(edit rng, unseen) + value + draw_padding(edit rng, unseen)
+  if rng.chance(0.5) and padded.find_in(ascii_set(",\"\n")) is none { return padded }
+  quoted = "\"" + padded.replace("\"", "\"\"") + "\""
+  draw_padding(edit rng, " \t") + quoted + draw_padding(edit rng, " \t")
+}
+
+fn draw_text(edit rng: random.Rng, rows: Rows) -> Text {
+  rows.map(row => row.map(value => draw_cell(edit rng, value)).join(",") + "\n").join("")
+}
+
+test "the desk gets each value as it's meant, however its cell is padded or quoted" (seed: u64) {
+  var rng = random.new(seed), desk = Desk.new()
+  for sheet in Sheet.all {
+    rows = odd_rows(sheet)
+    load(edit desk, sheet, draw_text(edit rng, rows))
+    expect stored_rows(desk, sheet) == rows[1..]
+  }
 }
