@@ -1,58 +1,78 @@
 // Reads the desk's four CSV files. Columns are found by name, and any others are ignored.
 import allocator { BadRecord, Desk, Status }
+import arrays
 import csv
+import unicode
 
 pub type Sheet = copies | courses | requests | reservations
 pub data BadLine { line: Int, problem: Text }
 
-type Name = Text where not it.is_blank(), "can't be blank"
+data BadStatus {}
 
-data CopyRow { barcode: Name, edition: Name }
-data CourseRow { course: Name, edition: Name }
-data RequestRow { student: Name, course: Name }
-data ReservationRow { student: Name, barcode: Name, status: Status }
-
-CopyRow is csv.Csv
-CourseRow is csv.Csv
-RequestRow is csv.Csv
-ReservationRow is csv.Csv
+BadStatus is Shown {
+  fn text(self) -> Text {
+    "status must be one of the allowed values (reserved, collected)"
+  }
+}
 
 // Adds a file's rows to the desk. A sheet may refer to those that come before it in `Sheet`.
 pub fn load(edit desk: Desk, sheet: Sheet, text: Str) fails BadLine {
   match sheet {
-    :copies => each_row<CopyRow>(text, row => desk.add_copy(row.barcode, row.edition))
-    :courses => each_row<CourseRow>(text, row => desk.accept_edition(row.course, row.edition))
-    :requests => each_row<RequestRow>(text, row => desk.add_request(row.student, row.course))
-    :reservations => each_row<ReservationRow>(text, row => {
-      desk.add_reservation(row.student, row.barcode, row.status)
+    :copies => each_row(text, ["barcode", "edition"], ([barcode, edition]) => {
+      desk.add_copy(barcode, edition)
     })
+    :courses => each_row(text, ["course", "edition"], ([course, edition]) => {
+      desk.accept_edition(course, edition)
+    })
+    :requests => each_row(text, ["student", "course"], ([student, course]) => {
+      desk.add_request(student, course)
+    })
+    :reservations => each_row(
+      text,
+      ["student", "barcode", "status"],
+      ([student, barcode, word]) => {
+        status = Status.from_name(word) else fail BadStatus {}
+        desk.add_reservation(student, barcode, status)
+      },
+    )
   }
 }
 
-fn each_row<Row: csv.Csv + Owned>(text: Str, add: fn(Row) fails BadRecord) fails BadLine {
-  var reader = csv.named_reader(text, ',') catch e { fail bad_syntax(e) }
-
-  // Decoding only checks the header if a row follows it. Without this, a lone reservation with no
-  // header would be taken for one, and its promise lost.
-  for column in csv.column_names<Row>() {
-    if not reader.names.any(name => name.trim() == column) {
-      fail BadLine { line: 1, problem: "the header has no column named {column}" }
-    }
-  }
-
+// Passes on each row's values in these columns, none of which is blank.
+fn each_row<n>(text: Str, columns: [Str; n], add: fn([Str; n]) fails BadRecord | BadStatus)
+    fails BadLine {
+  strict = csv.repair(text, ',', csv.Leniency { trim_around_quotes: true })
+  var reader = csv.named_reader(strict, ',') catch e { fail bad_syntax(e) }
+  positions = arrays.map(columns, column => find_column(reader.names, column, 1))
   while reader.next() catch e { fail bad_syntax(e) } {
-    if reader.row.all(cell => cell.is_blank()) { continue }
-    row = reader.decode<Row>(csv.RecordOptions { trim_cells: true }) catch e { fail bad_cell(e) }
+    if reader.row.all(cell => unpadded(cell).is_empty()) { continue }
+    values = arrays.map(positions, at => unpadded(reader.row[at]))
+    if values.find_where(value => value.is_empty()) is some(at) {
+      fail BadLine { line: reader.line, problem: "{columns[at]} can't be blank" }
+    }
 
-    add(row) catch e { fail BadLine { line: reader.line, problem: "{e}" } }
+    add(values) catch e { fail BadLine { line: reader.line, problem: "{e}" } }
   }
+}
+
+fn find_column(header: [Text], column: Str, line: Int) -> Int fails BadLine {
+  if header.count(name => unpadded(name) == column) > 1 {
+    fail BadLine { line, problem: "the header has more than one column named {column}" }
+  }
+
+  header.find_where(name => unpadded(name) == column)
+    else fail BadLine { line, problem: "the header has no column named {column}" }
+}
+
+// Drops the spaces and invisible marks around a cell, which often come with pasted text. A
+// variation selector isn't a format character, so it stays with its letter.
+fn unpadded(cell: Str) -> Str {
+  unicode.trim_where(cell, character => {
+    character.is_space()
+      or (unicode.is_default_ignorable(character) and unicode.category(character) is :format)
+  })
 }
 
 fn bad_syntax(error: csv.ParseError) -> BadLine {
   BadLine { line: error.line, problem: "{error.kind.message()}" }
-}
-
-fn bad_cell(error: csv.RecordError) -> BadLine {
-  hint = if error.hint.is_empty() { "" } else { " ({error.hint})" }
-  BadLine { line: error.line, problem: "{error.column} {error.message}{hint}" }
 }

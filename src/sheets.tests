@@ -41,14 +41,19 @@ test "a file needs its header, even if it has no rows" {
   expect complaint(:reservations, "student,barcode\n") == "1: the header has no column named status"
 }
 
+test "a column that's needed can't be there twice, since either could be meant" {
+  expect complaint(:copies, "barcode,edition, edition\nc3,8e,9e\n")
+    == "1: the header has more than one column named edition"
+}
+
 test "a bad row is reported with its line" {
   expect complaint(:copies, "barcode,edition\nc3,8e\n\nc1,8e\n") == "4: copy c1 is listed twice"
   expect complaint(:copies, "barcode,edition\n ,8e\n") == "2: barcode can't be blank"
+  expect complaint(:copies, "barcode,edition\nc3,\u{200e}\n") == "2: edition can't be blank"
   expect complaint(:copies, "barcode,edition\nc3\n")
     == "2: a row has a different number of cells than the header"
   expect complaint(:requests, "student,course\ncy,art\n") == "2: there's no course named art"
-  expect complaint(:reservations, "student,barcode,status\nann,c1,\n")
-    == "2: status is empty, but must be one of the allowed values (reserved, collected)"
+  expect complaint(:reservations, "student,barcode,status\nann,c1,\n") == "2: status can't be blank"
   expect complaint(:reservations, "student,barcode,status\nann,c1,yes\n")
     == "2: status must be one of the allowed values (reserved, collected)"
 }
