@@ -34,6 +34,19 @@ test "a spreadsheet's export is read, with its quotes, spaces, extra columns and
   expect desk.copies.into_list() == [("c1", "Calculus, 8e")]
 }
 
+test "an empty row is ignored, whatever its width, and even above the header" {
+  expect complaint(:copies, each("barcode,edition\nc3,8e\n \n", ",\nbarcode,edition\nc3,8e\n"))
+    == "accepted"
+}
+
+test "extra columns are ignored, even if they share a name" {
+  expect complaint(:copies, "barcode,note,edition,note\nc3,torn,8e,signed\n") == "accepted"
+}
+
+test "a bad header is reported with its own line" {
+  expect complaint(:copies, "\n\nbarcode\n") == "3: the header has no column named edition"
+}
+
 test "a file needs its header, even if it has no rows" {
   expect complaint(:reservations, "student,barcode,status\n") == "accepted"
   expect complaint(:reservations, each("", "ann,c1,collected\n"))
