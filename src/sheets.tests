@@ -137,3 +137,57 @@ test "the desk gets each value as it's meant, however its cell is padded or quot
     expect stored_rows(desk, sheet) == rows[1..]
   }
 }
+
+// Adds columns that the desk doesn't need, and shuffles them in with the others.
+fn draw_columns(edit rng: random.Rng, rows: Rows) -> Rows {
+  extras: List<Text> = rng.sample(["note", "note", "note", "", "", "shelf"], rng.below(5))
+  var order = List.filled_by(rows[0].size + extras.size, at => at)
+  rng.shuffle(edit order)
+  List.filled_by(rows.size, at => {
+    cells = rows[at] + if at == 0 { extras } else { List.filled(extras.size, "torn") }
+    order.map(column => cells[column])
+  })
+}
+
+// Draws a few empty rows of any width, or none.
+fn draw_gap(edit rng: random.Rng) -> Text {
+  widths = List.filled_by(rng.below(3), _ => rng.below(8))
+  draw_text(edit rng, widths.map(width => List.filled(width, "")))
+}
+
+// Returns the text of these rows with empty ones among them, and the line where each row starts.
+fn draw_with_gaps(edit rng: random.Rng, rows: Rows) -> (Text, List<Int>) {
+  var text = draw_gap(edit rng), lines = List<Int>()
+  for row in rows {
+    lines.push(text.count("\n") + 1)
+    text += draw_text(edit rng, [row]) + draw_gap(edit rng)
+  }
+
+  (text, lines)
+}
+
+test "the desk gets the same values whatever the extra columns and empty rows" (seed: u64) {
+  var rng = random.new(seed), desk = Desk.new()
+  for sheet in Sheet.all {
+    rows = draw_columns(edit rng, odd_rows(sheet))
+    (text, _) = draw_with_gaps(edit rng, rows)
+    load(edit desk, sheet, text)
+    expect stored_rows(desk, sheet) == odd_rows(sheet)[1..]
+  }
+}
+
+test "among extra columns and empty rows, a fault is still refused at its own line" (seed: u64) {
+  var rng = random.new(seed)
+  var rows = draw_columns(edit rng, odd_rows(:copies))
+  wrong_width = "a row has a different number of cells than the header"
+  (at, row, problem) = each(
+    (0, rows[0].filter(name => name != "barcode"), "the header has no column named barcode"),
+    (0, rows[0] + ["barcode"], "the header has more than one column named barcode"),
+    (1, copy rows[1][1..], wrong_width),
+    (1, rows[1] + ["8e"], wrong_width),
+    (2, rows[1], "copy c 1 is listed twice"),
+  )
+  rows[at] = row
+  (text, lines) = draw_with_gaps(edit rng, rows)
+  expect complaint(:copies, text) == "{lines[at]}: {problem}"
+}
