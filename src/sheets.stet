@@ -42,10 +42,18 @@ pub fn load(edit desk: Desk, sheet: Sheet, text: Str) fails BadLine {
 fn each_row<n>(text: Str, columns: [Str; n], add: fn([Str; n]) fails BadRecord | BadStatus)
     fails BadLine {
   strict = csv.repair(text, ',', csv.Leniency { trim_around_quotes: true })
-  var reader = csv.named_reader(strict, ',') catch e { fail bad_syntax(e) }
-  positions = arrays.map(columns, column => find_column(reader.names, column, 1))
-  while reader.next() catch e { fail bad_syntax(e) } {
-    if reader.row.all(cell => unpadded(cell).is_empty()) { continue }
+
+  // A `named_reader` would refuse an empty row of another width, and extra columns with one name.
+  var reader = csv.reader(strict, ',')
+  if not next_filled_row(edit reader) { fail missing_column(columns[0], 1) }
+  width = reader.row.size
+  positions = arrays.map(columns, column => find_column(reader.row, column, reader.line))
+  while next_filled_row(edit reader) {
+    // A stray or missing comma would put a value in the wrong column.
+    if reader.row.size != width {
+      fail bad_syntax(csv.ParseError { line: reader.line, kind: :wrong_cell_count })
+    }
+
     values = arrays.map(positions, at => unpadded(reader.row[at]))
     if values.find_where(value => value.is_empty()) is some(at) {
       fail BadLine { line: reader.line, problem: "{columns[at]} can't be blank" }
@@ -55,13 +63,21 @@ fn each_row<n>(text: Str, columns: [Str; n], add: fn([Str; n]) fails BadRecord |
   }
 }
 
+// Moves to the next row that has anything in it. Returns false if there's none.
+fn next_filled_row(edit reader: csv.Reader) -> Bool fails BadLine {
+  while reader.next() catch e { fail bad_syntax(e) } {
+    if reader.row.any(cell => not unpadded(cell).is_empty()) { return true }
+  }
+
+  false
+}
+
 fn find_column(header: [Text], column: Str, line: Int) -> Int fails BadLine {
   if header.count(name => unpadded(name) == column) > 1 {
     fail BadLine { line, problem: "the header has more than one column named {column}" }
   }
 
-  header.find_where(name => unpadded(name) == column)
-    else fail BadLine { line, problem: "the header has no column named {column}" }
+  header.find_where(name => unpadded(name) == column) else fail missing_column(column, line)
 }
 
 // Drops the spaces and invisible marks around a cell, which often come with pasted text. A
@@ -71,6 +87,10 @@ fn unpadded(cell: Str) -> Str {
     character.is_space()
       or (unicode.is_default_ignorable(character) and unicode.category(character) is :format)
   })
+}
+
+fn missing_column(column: Str, line: Int) -> BadLine {
+  BadLine { line, problem: "the header has no column named {column}" }
 }
 
 fn bad_syntax(error: csv.ParseError) -> BadLine {
