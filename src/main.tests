@@ -73,6 +73,16 @@ test "invisible padding doesn't turn a collected copy into a second one" with sc
   })
 }
 
+test "ditto marks in a column of notes can't hide a reservation" with scenarios {
+  ditto = each("\"", " \"")
+  with_demo(() => {
+    rows = "ann,C101,reserved,by phone\nbo,C102,reserved,{ditto}\nfay,B201,collected,{ditto}\n"
+    write_file("reservations.csv", "student,barcode,status,note\n{rows}")
+    stderr = "allocate: reservations.csv:3: a quote here joins lines that look like separate rows\n"
+    expect run_command(all_files) == CommandResult { exit_code: 2, stderr }
+  })
+}
+
 test "a promise that can't be kept exits with 1" with scenarios {
   (rows, obstacle) = each(
     ("eve,C103,collected\n", "it's already collected"),
