@@ -191,3 +191,32 @@ test "among extra columns and empty rows, a fault is still refused at its own li
   (text, lines) = draw_with_gaps(edit rng, rows)
   expect complaint(:copies, text) == "{lines[at]}: {problem}"
 }
+
+// Notes that someone might type without knowing that a quote means something in CSV.
+const typed_notes: List<Text> = ["", "torn", "\"", " \" ", "\"torn", "tear of 2\""]
+
+test "whatever is typed in a column of notes, a file is read in full or refused" (seed: u64) {
+  var rng = random.new(seed)
+  rows: Rows = [["barcode", "edition"], ["c1", "8e"], ["c2", "9e"], ["c3", "8e"], ["c4", "9e"]]
+  for _ in 0..100 {
+    column = rng.below(3)
+    notes = rows.map(_ => typed_notes[rng.below(typed_notes.size)])
+    var text = "", desk = Desk.new()
+    for at, row in rows {
+      cells = row[..column] + [notes[at]] + row[column..]
+      text += cells.join(",") + "\n".repeat(rng.between(1, 2))
+    }
+
+    load(edit desk, :copies, text) catch _ {
+      expect notes.any(note => note.has('"'))
+      continue
+    }
+
+    expect stored_rows(desk, :copies) == rows[1..]
+  }
+}
+
+test "a note may have several lines, and commas too" {
+  expect complaint(:copies, "barcode,edition,note\nc3,8e,\"torn, wet, old\nsigned, dated\"\n")
+    == "accepted"
+}
