@@ -66,10 +66,22 @@ fn each_row<n>(text: Str, columns: [Str; n], add: fn([Str; n]) fails BadRecord |
 // Moves to the next row that has anything in it. Returns false if there's none.
 fn next_filled_row(edit reader: csv.Reader) -> Bool fails BadLine {
   while reader.next() catch e { fail bad_syntax(e) } {
+    if looks_like_several_rows(reader.row) {
+      problem = "a quote here joins lines that look like separate rows"
+      fail BadLine { line: reader.line, problem }
+    }
+
     if reader.row.any(cell => not unpadded(cell).is_empty()) { return true }
   }
 
   false
+}
+
+// Two stray quotes, such as ditto marks, make one cell of all that's between them, which would lose
+// those rows. The sign of that is more than one line with enough commas for a whole row.
+fn looks_like_several_rows(row: [Text]) -> Bool {
+  row.any(cell => cell.has('\n'))
+    and row.join(",").lines().count(line => line.count(",") >= row.size - 1) > 1
 }
 
 fn find_column(header: [Text], column: Str, line: Int) -> Int fails BadLine {
