@@ -167,13 +167,17 @@ fn Network.add_node(edit self, take node: Node) -> NodeId {
   proved require node.spare_copies == 0 or not node.is_course
   claim @adds(old self, result, old node)
 
-  if @nodes.size == 1 << 32 { out_of_ids() }
+  if @nodes.size == 1 << 32 { out_of_ids(self) }
   @nodes.push(node)
   NodeId.at(@nodes, @nodes.size - 1)
 }
 
 // The one panic that `allocate` allows. Such a desk would need hundreds of gigabytes.
-pub fn out_of_ids() -> never { panic("there are over 2^32 courses and editions") }
+pub fn out_of_ids(network: Network) -> never {
+  proved require network.nodes.size == 1 << 32
+
+  panic("there are over 2^32 courses and editions")
+}
 
 // Dijkstra's search for the nearest edition with a spare copy. Returns the best step to each node
 // that it passed through, and the step to that edition if there is one.
