@@ -3,6 +3,7 @@
 ## Open questions about the spec
 - **What if a reservation is for an edition that the course doesn't accept,** as when a course changes its list? If the copy is uncollected, the reservation moves to an acceptable one, ahead of every newcomer. If that can't be done, or the copy is collected, no allocation keeps all the rules. The whole run is then refused, naming the student, so that the desk decides. Should it carry on for everyone else instead?
 - **What if a student has a reservation but no request?** Nothing then says which editions they can use, so it's refused. A student's request stays on file for as long as their reservation does, even after they collect.
+- **What if an edition is spelled two ways,** such as `Calculus-8e` among the copies and `calculus-8e` among the courses, or an ISBN with and without its hyphens? They count as two editions, so students wait while the copies sit on the shelf, and nothing says so. It isn't refused, since a desk may own an edition that no course accepts, and a course may accept one that the desk doesn't own. Should the report list the editions that only one of the two files names?
 
 ## Rules that must always hold
 1. If I was promised a book, I still have one afterward.

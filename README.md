@@ -36,7 +36,7 @@ The four files are UTF-8 CSV, each with a header row:
 | requests | `student`, `course` | student, earliest first, including those who have a reservation |
 | reservations | `student`, `barcode`, `status` | promised copy, whose status is `reserved` or `collected` |
 
-An edition's name has to tell books apart too, so use an ISBN or a name like `calculus-8e`.
+An edition's name has to tell books apart too, so use an ISBN or a name like `calculus-8e`. Spell it exactly the same way in both files, or its copies go unused, with no warning.
 
 It exits with 0 even if students are waiting, with 1 if a student holds an edition that their course doesn't accept and can't be given another, with 2 for bad input, and with 3 if its output was lost.
 
@@ -88,7 +88,7 @@ The proofs cover the library, from the calls that fill a `Desk` to the answer th
 - It names a student and their own reservation, whose edition their course doesn't accept.
 - If that copy is uncollected, the student can't be served along with the holders of acceptable copies and the other holders who asked earlier, though all of those can be served.
 
-**Proved of the search.** `allocate` always ends with an allocation or a refusal. It never panics, unless the desk has over 2^32 courses and editions. Running out of memory isn't covered, and nor is how long it takes. It still audits each answer as it runs, and that audit is proved to pass.
+**Proved of the search.** `allocate` always ends with an allocation or a refusal. It never panics, unless its search needs over 2^32 nodes. It uses one for each course and each edition, though that count isn't proved. Running out of memory isn't covered, and nor is how long it takes. It still audits each answer as it runs, and that audit is proved to pass.
 
 **Only tested.**
 - That it moves the fewest reservations. This is compared with brute force on small desks, and with a slow model on larger ones.
@@ -96,4 +96,4 @@ The proofs cover the library, from the calls that fill a `Desk` to the answer th
 - That the same input gives the same answer.
 - Which `BadRecord` a refused record gets, and the wording of every message.
 - All of the command: reading the files, printing the report and the exit codes.
-- Speed. 50,000 students take under a second. A million, in courses that overlap at random, took about 35 seconds and 750 MB.
+- Speed. 50,000 students take about a second or less, if each course accepts a few editions. A million, in courses that overlap at random, take about a minute and 750 MB. The time also grows with the editions that a course accepts: 50,000 students in one course took 3 seconds with 2,000 editions, and over a minute with 50,000.
