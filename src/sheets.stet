@@ -1,6 +1,5 @@
 // Reads the desk's four CSV files. Columns are found by name, and any others are ignored.
 import allocator { BadRecord, Desk, Status }
-import arrays
 import csv
 import unicode
 
@@ -18,43 +17,32 @@ BadStatus is Shown {
 // Adds a file's rows to the desk. A sheet may refer to those that come before it in `Sheet`.
 pub fn load(edit desk: Desk, sheet: Sheet, text: Str) fails BadLine {
   match sheet {
-    :copies => each_row(text, ["barcode", "edition"], ([barcode, edition]) => {
-      desk.add_copy(barcode, edition)
+    :copies => each_row(text, ["barcode", "edition"], row => desk.add_copy(row[0], row[1]))
+    :courses => each_row(text, ["course", "edition"], row => desk.accept_edition(row[0], row[1]))
+    :requests => each_row(text, ["student", "course"], row => desk.add_request(row[0], row[1]))
+    :reservations => each_row(text, ["student", "barcode", "status"], row => {
+      status = Status.from_name(row[2]) else fail BadStatus {}
+      desk.add_reservation(row[0], row[1], status)
     })
-    :courses => each_row(text, ["course", "edition"], ([course, edition]) => {
-      desk.accept_edition(course, edition)
-    })
-    :requests => each_row(text, ["student", "course"], ([student, course]) => {
-      desk.add_request(student, course)
-    })
-    :reservations => each_row(
-      text,
-      ["student", "barcode", "status"],
-      ([student, barcode, word]) => {
-        status = Status.from_name(word) else fail BadStatus {}
-        desk.add_reservation(student, barcode, status)
-      },
-    )
   }
 }
 
-// Passes on each row's values in these columns, none of which is blank.
-fn each_row<n>(text: Str, columns: [Str; n], add: fn([Str; n]) fails BadRecord | BadStatus)
-    fails BadLine {
+// Passes on each row's values in the order of `columns`. None of them is blank.
+fn each_row(text: Str, columns: [Str], add: fn([Str]) fails BadRecord | BadStatus) fails BadLine {
   strict = csv.repair(text, ',', csv.Leniency { trim_around_quotes: true })
 
   // A `named_reader` would refuse an empty row of another width, and extra columns with one name.
   var reader = csv.reader(strict, ',')
   if not next_filled_row(edit reader) { fail missing_column(columns[0], 1) }
   width = reader.row.size
-  positions = arrays.map(columns, column => find_column(reader.row, column, reader.line))
+  positions = columns.map(column => find_column(reader.row, column, reader.line))
   while next_filled_row(edit reader) {
     // A stray or missing comma would put a value in the wrong column.
     if reader.row.size != width {
       fail bad_syntax(csv.ParseError { line: reader.line, kind: :wrong_cell_count })
     }
 
-    values = arrays.map(positions, at => unpadded(reader.row[at]))
+    values = positions.map(at => unpadded(reader.row[at]))
     if values.find_where(value => value.is_empty()) is some(at) {
       fail BadLine { line: reader.line, problem: "{columns[at]} can't be blank" }
     }
