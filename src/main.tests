@@ -83,6 +83,17 @@ test "ditto marks in a column of notes can't hide a reservation" with scenarios 
   })
 }
 
+test "a header that's repeated, as in two joined exports, doesn't become a student" with scenarios {
+  with_demo(() => {
+    write_file("copies.csv", "barcode,edition\nC1,calc-8e\nbarcode,edition\nC2,calc-8e\n")
+    write_file("courses.csv", "course,edition\nMATH110,calc-8e\ncourse,edition\nMATH120,calc-8e\n")
+    write_file("requests.csv", "student,course\nann,MATH110\nstudent,course\nbo,MATH120\n")
+    write_file("reservations.csv", "student,barcode,status\n")
+    stderr = "allocate: copies.csv:3: this row repeats the header\n"
+    expect run_command(all_files) == CommandResult { exit_code: 2, stderr }
+  })
+}
+
 test "a promise that can't be kept exits with 1" with scenarios {
   (rows, obstacle) = each(
     ("eve,C103,collected\n", "it's already collected"),
