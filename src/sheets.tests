@@ -220,3 +220,28 @@ test "a note may have several lines, and commas too" {
   expect complaint(:copies, "barcode,edition,note\nc3,8e,\"torn, wet, old\nsigned, dated\"\n")
     == "accepted"
 }
+
+// The second export may have other columns than the first, in another order.
+test "two joined exports are refused at the second header, whatever their columns" (seed: u64) {
+  var rng = random.new(seed), desk = Desk.new()
+  for sheet in Sheet.all {
+    rows = draw_columns(edit rng, odd_rows(sheet))
+    first = rows[..rng.between(1, rows.size)]
+    second = if rng.chance(0.5) { rows } else { draw_columns(edit rng, odd_rows(sheet)) }
+    (text, lines) = draw_with_gaps(edit rng, first + second)
+    var joined = copy desk
+    line = lines[first.size]
+    expect load(edit joined, sheet, text) fails BadLine {
+      line,
+      problem: "this row repeats the header",
+    }
+
+    load(edit desk, sheet, draw_text(edit rng, rows))
+  }
+}
+
+test "a row with only some of the column names is data" {
+  expect complaint(:copies, "barcode,edition\nbarcode,8e\nc3,edition\nedition,edition\n")
+    == "accepted"
+  expect complaint(:requests, "student,course,note\nstudent,math,student\n") == "accepted"
+}
