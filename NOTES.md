@@ -19,6 +19,7 @@
 - A second request or reservation for one student, a barcode that's listed twice, and a copy that's promised twice are refused. The command stops at the first bad row, and gives its file and line.
 - Names are compared exactly, including their case. The command drops the spaces and invisible marks around a cell, such as a no-break space or a direction mark, and refuses a cell that has nothing else.
 - Columns may come in any order. Extra columns and empty rows are ignored.
+- A row below the header that holds all of its file's needed column names, in any cells, is refused, since it's the header of a second export.
 - A quoted cell may have several lines. But a row is refused if two of its lines each have enough commas to be a whole row, since stray quotes, such as ditto marks, would otherwise hide the rows between them.
 - All four files are required, with their headers, even if there are no reservations yet. Leaving that file out by mistake would give promised copies away.
 - If several promises can't be kept, the refusal names the earliest request that has collected an unacceptable copy. If there's none, unacceptable reservations are replaced in request order, and it names the first that can't be.

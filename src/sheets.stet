@@ -37,6 +37,10 @@ fn each_row(text: Str, columns: [Str], add: fn([Str]) fails BadRecord | BadStatu
   width = reader.row.size
   positions = columns.map(column => find_column(reader.row, column, reader.line))
   while next_filled_row(edit reader) {
+    if is_header(reader.row, columns) {
+      fail BadLine { line: reader.line, problem: "this row repeats the header" }
+    }
+
     // A stray or missing comma would put a value in the wrong column.
     if reader.row.size != width {
       fail bad_syntax(csv.ParseError { line: reader.line, kind: :wrong_cell_count })
@@ -70,6 +74,11 @@ fn next_filled_row(edit reader: csv.Reader) -> Bool fails BadLine {
 fn looks_like_several_rows(row: [Text]) -> Bool {
   row.any(cell => cell.has('\n'))
     and row.join(",").lines().count(line => line.count(",") >= row.size - 1) > 1
+}
+
+// Joined exports may order their columns differently, so a name counts in any cell.
+fn is_header(row: [Text], columns: [Str]) -> Bool {
+  columns.all(column => row.any(cell => unpadded(cell) == column))
 }
 
 fn find_column(header: [Text], column: Str, line: Int) -> Int fails BadLine {
