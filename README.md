@@ -36,7 +36,7 @@ The four files are UTF-8 CSV, each with a header row:
 | requests | `student`, `course` | student, earliest first, including those who have a reservation |
 | reservations | `student`, `barcode`, `status` | promised copy, whose status is `reserved` or `collected` |
 
-An edition's name has to tell books apart too, so use an ISBN or a name like `calculus-8e`. Spell it exactly the same way in both files, or its copies go unused, with no warning.
+An edition's name has to tell books apart too, so use an ISBN or a name like `calculus-8e`. Spell it exactly the same way in both files, or its copies go unused. The command warns on standard error of names that differ only in hyphens, spaces or the case of A to Z. Other misspellings go unnoticed.
 
 It exits with 0 even if students are waiting, with 1 if a student holds an edition that their course doesn't accept and can't be given another, with 2 for bad input, and with 3 if its output was lost.
 
@@ -95,5 +95,5 @@ The proofs cover the library, from the calls that fill a `Desk` to the answer th
 - Which of a course's holders moves, which of an edition's copies goes out, and who's named if several students have collected unacceptable copies. These are checked on randomly drawn desks.
 - That the same input gives the same answer.
 - Which `BadRecord` a refused record gets, and the wording of every message.
-- All of the command: reading the files, printing the report and the exit codes.
+- All of the command: reading the files, the warnings, printing the report and the exit codes.
 - Speed. 50,000 students take about a second or less, if each course accepts a few editions. A million, in courses that overlap at random, take about a minute and 750 MB. The time also grows with the editions that a course accepts: 50,000 students in one course took 3 seconds with 2,000 editions, and over a minute with 50,000.

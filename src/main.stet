@@ -7,6 +7,7 @@ import io
 import system
 import ./report
 import ./sheets { Sheet }
+import ./spellings
 
 // Matches students to textbook copies, and moves uncollected reservations to serve as many as
 // possible. Each file is CSV with a header row, and none of them is changed.
@@ -38,6 +39,10 @@ fn run(options: Options) {
   load_file(edit desk, :courses, options.courses)
   load_file(edit desk, :requests, options.requests)
   load_file(edit desk, :reservations, options.reservations)
+  for names in spellings.look_alikes(desk) {
+    quoted = names.map(name => "\"{name}\"").join(", ")
+    print_message("warning: these look alike, but count as different editions: {quoted}")
+  }
 
   allocation = allocator.allocate(desk) catch e { fail Failure.broken_promise("{e}") }
   io.with_stdout(printer => printer(report.render(desk, allocation))) catch e {
@@ -45,9 +50,12 @@ fn run(options: Options) {
   }
 }
 
-// Prints the message on standard error, with any control characters escaped, and returns the code.
+// Prints one line on standard error, with any control characters escaped.
+fn print_message(message: Str) { Log.line("allocate: {system.unquoted_line(message)}") }
+
 fn report_error(exit_code: u8, message: Str) -> u8 {
-  io.report(exit_code, "allocate: {system.unquoted_line(message)}")
+  print_message(message)
+  exit_code
 }
 
 fn main() -> u8 {

@@ -94,6 +94,43 @@ test "a header that's repeated, as in two joined exports, doesn't become a stude
   })
 }
 
+const warning = "allocate: warning: these look alike, but count as different editions:"
+
+test "an ISBN with and without hyphens gets a warning, and is still two editions" with scenarios {
+  with_demo(() => {
+    write_file("copies.csv", "barcode,edition\nC1,978-0-13-468599-1\nC2,calc-8e\n")
+    write_file("courses.csv", "course,edition\nMATH110,9780134685991\nMATH120,calc-8e\n")
+    write_file("requests.csv", "student,course\nann,MATH110\nbo,MATH120\n")
+    write_file("reservations.csv", "student,barcode,status\n")
+    stdout = "Assignments: 1\n  bo  C2  calc-8e  new\n\nMoves: 0\n\nWaiting: 1\n  ann  MATH110\n"
+    stderr = "{warning} \"978-0-13-468599-1\", \"9780134685991\"\n"
+    expect run_command(all_files) == CommandResult { stdout, stderr }
+  })
+}
+
+test "so do two spellings among the copies" with scenarios {
+  with_demo(() => {
+    write_file("copies.csv", "barcode,edition\nC1,calc-8e\nC2,Calc 8E\n")
+    write_file("courses.csv", "course,edition\nMATH110,calc-8e\n")
+    write_file("requests.csv", "student,course\nann,MATH110\nbo,MATH110\n")
+    write_file("reservations.csv", "student,barcode,status\n")
+    stdout = "Assignments: 1\n  ann  C1  calc-8e  new\n\nMoves: 0\n\nWaiting: 1\n  bo  MATH110\n"
+    stderr = "{warning} \"calc-8e\", \"Calc 8E\"\n"
+    expect run_command(all_files) == CommandResult { stdout, stderr }
+  })
+}
+
+test "each warning is one whole line, however long or odd its spellings are" with scenarios {
+  long = "x".repeat(3000)
+  with_demo(() => {
+    rows = "C1,\"a\n\u{1b}b\"\nC2,{long}\nC3,\"A\n\u{1b}b\"\nC4,{long}-\n"
+    write_file("copies.csv", "barcode,edition\n{rows}")
+    write_file("reservations.csv", "student,barcode,status\n")
+    expect run_command(all_files).stderr.lines()
+      == [warning + ` "a\x0a\x1bb", "A\x0a\x1bb"`, "{warning} \"{long}\", \"{long}-\""]
+  })
+}
+
 test "a promise that can't be kept exits with 1" with scenarios {
   (rows, obstacle) = each(
     ("eve,C103,collected\n", "it's already collected"),
