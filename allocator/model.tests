@@ -2,6 +2,7 @@
 import graph
 import random
 import ./allocator { Desk }
+import ./stranding
 
 // Copies, editions, courses and students are all numbered from 0.
 data World { edition_of: List<Int>, accepted: List<List<Int>>, students: List<Student> }
@@ -33,6 +34,21 @@ fn random_world(edit rng: random.Rng, scale: Int, kinds: Int) -> World {
     reserved: Int? = if rng.below(5) < accepted[course].size { rng.choice(choices) } else { none }
     has_collected = reserved is not none and rng.below(6) == 0
     world.students.push(Student { course, reserved, has_collected })
+  }
+
+  world
+}
+
+// A drawn desk after about half of its courses have changed their lists.
+fn changed_world(edit rng: random.Rng, scale: Int, kinds: Int) -> World {
+  var world = random_world(edit rng, scale, kinds)
+  for edit editions in world.accepted {
+    if rng.chance(0.5) {
+      editions = List.filled_by(
+        rng.between(1, 2),
+        _ => rng.choice(world.edition_of) else panic("there are copies"),
+      )
+    }
   }
 
   world
@@ -131,6 +147,43 @@ fn World.admit_in_turn(self) -> Outcome? {
   Outcome { is_served, moves: try @fewest_moves(admitted) }
 }
 
+// Returns whether these students can all have acceptable copies, while every other holder has an
+// acceptable copy or their own, and collected copies stay put.
+fn World.can_replace(self, replaced: [Int]) -> Bool {
+  var costs = List<u32>(), holders = 0
+  for number, student in @students {
+    if student.reserved is none { continue }
+    holders += 1
+    for at in 0..@edition_of.size {
+      may_keep = student.reserved == at and not replaced.has(number)
+      costs.push(if may_keep or @may_have(student, at) { 0 } else { 1 })
+    }
+  }
+
+  copies = @edition_of.size
+  for row, column in graph.min_cost_assignment(holders, copies, costs) {
+    if costs[row * copies + (column else panic("each holder has a copy"))] > 0 { return false }
+  }
+
+  true
+}
+
+// Takes the holders of unacceptable copies in request order, and replaces each copy that can be.
+fn World.stranded(self) -> List<Int> {
+  var replaced = List<Int>(), stranded = List<Int>()
+  for at, student in @students {
+    held = student.reserved else continue
+    if @may_have(student, held) { continue }
+    if not student.has_collected and @can_replace(replaced + [at]) {
+      replaced.push(at)
+    } else {
+      stranded.push(at)
+    }
+  }
+
+  stranded
+}
+
 // Returns the student whom the real library's refusal names, or none if it doesn't refuse.
 fn World.refused_student(self) -> Int? {
   records = @desk()
@@ -211,6 +264,20 @@ test "so does a desk with many students in each course" (seed: u64) {
   for _ in 0..5 {
     world = random_world(edit rng, 40, 8)
     expect world.allocate() == world.admit_in_turn()
+  }
+}
+
+test "a holder is stranded just if their copy can't be replaced in their turn" (seed: u64) {
+  var rng = random.new(seed)
+  for (scale, kinds) in [(8, 6), (30, 8), (30, 30)] {
+    for _ in 0..10 {
+      world = changed_world(edit rng, scale, kinds)
+      kept = stranding.keep_promises(world.desk())
+      left_out = List
+        .filled_by(world.students.size, at => at)
+        .filter(at => world.students[at].reserved is not none and not kept.has("{at}"))
+      expect left_out == world.stranded()
+    }
   }
 }
 
