@@ -26,6 +26,6 @@ None.
 - A student who has collected an unacceptable copy is stranded. Those with an uncollected one are taken in request order. Each gets an acceptable copy if some arrangement gives one to them and to those already replaced, while every other holder has an acceptable copy or their own, and collected copies stay put. Otherwise they're stranded. Newcomers play no part in this.
 - Everyone else gets the answer that they'd get if the stranded students and their copies weren't on file.
 - The report's last section, "Stranded", is printed only if someone is. Standard error then says how many, and the command exits with 1, or with 3 if its output was lost.
-- If only some of a course's holders of an edition have to move, its latest requests do.
+- If only some of a course's holders of an acceptable edition have to move, its latest requests do.
 - An edition's free copies are handed out in the order that they're listed. The order of a course's editions only breaks ties, and isn't a preference.
 - The report shows a control character in a name as U+FFFD.

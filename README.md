@@ -38,7 +38,12 @@ The four files are UTF-8 CSV, each with a header row:
 
 An edition's name has to tell books apart too, so use an ISBN or a name like `calculus-8e`. Spell it exactly the same way in both files, or its copies go unused. The command warns on standard error of names that differ only in hyphens, spaces or the case of A to Z. Other misspellings go unnoticed.
 
-It exits with 0 even if students are waiting, with 1 if a student holds an edition that their course doesn't accept and can't be given another, with 2 for bad input, and with 3 if its output was lost.
+If a course drops an edition, the students who hold it are given acceptable copies where that's possible, in request order and ahead of newcomers. Anyone else who holds it is *stranded*, as is anyone who has collected it. They keep their own copy, for the desk to settle with them, and everyone else is served as if they and their copies weren't on file. The report then has one more section, and they're in no other:
+
+    Stranded: 1
+      gil  C100  calculus-6e  collected
+
+It exits with 0 even if students are waiting, with 1 if anyone is stranded, with 2 for bad input, and with 3 if its output was lost.
 
 ## The library
 
@@ -62,10 +67,11 @@ fn main() {
   for student, barcode in allocation.assignments { Console.print("{student} gets {barcode}") }
   for student, move in allocation.moves { Console.print("{student} gives up {move.from}") }
   for student in allocation.waiting { Console.print("{student} waits") }
+  for student in allocation.stranded { Console.print("{student} is stranded") }
 }
 ```
 
-The `add_` methods fail with a `BadRecord` for a duplicate or an unknown name, and `allocate` fails with a `BrokenPromise` where the command exits with 1.
+The `add_` methods fail with a `BadRecord` for a duplicate or an unknown name. `allocate` doesn't fail, so look at `stranded`: those students still hold their copies, but aren't in `assignments`.
 
 ## How sure it is
 

@@ -8,6 +8,7 @@ import ./desk
 import ./network
 import ./planner
 import ./rules
+import ./stranding
 
 pub type Desk = desk.Desk
 pub type Reservation = desk.Reservation
@@ -19,74 +20,54 @@ pub data Allocation {
   assignments: Map<Text, Text>,  // Each served student's barcode, even if it hasn't changed.
   moves: Map<Text, Move>,  // By student. Apply them all together, since one may depend on another.
   waiting: List<Text>,
+
+  // They keep their own copy, though their course doesn't accept it, and are in none of the above.
+  stranded: List<Text>,
 }
 
 // A reservation's old and new barcodes.
 pub data Move { from: Text, to: Text }
 
-// A student holds a copy that their course doesn't accept, and can't be given another.
-pub data BrokenPromise { student: Text, reservation: Reservation }
-
-BrokenPromise is Shown {
-  fn text(self) -> Text {
-    obstacle = match @reservation.status {
-      :collected => "it's already collected"
-      :reserved => "no acceptable copy can be freed"
-    }
-
-    "{@student}'s course doesn't accept copy {@reservation.barcode}, and {obstacle}"
-  }
-}
-
 // Serves as many students as possible. Among the ways to do that, it serves the earliest requests,
-// and then moves the fewest reservations.
-pub fn allocate(records: Desk) -> Allocation fails BrokenPromise {
-  claim if succeeds { rules.is_allowed(records, result.assignments) }
-  claim if succeeds { rules.serves_the_most(records, result.assignments) }
-  claim if succeeds { rules.serves_in_turn(records, result.assignments) }
-  claim if succeeds { lists_the_moves(records, result.assignments, result.moves) }
-  claim if succeeds {
-    lists_the_waiting(records, result.assignments, result.waiting)
-  }
-
-  claim if succeeds {
-    rules.is_in_request_order(records, result.assignments.keys())
-  }
-
-  claim if succeeds { rules.is_in_request_order(records, result.moves.keys()) }
-  claim if succeeds { rules.is_in_request_order(records, result.waiting) }
-
-  claim fails == rules.has_no_answer(records)
-  claim if fails refusal { names_a_wrong_edition(records, refusal) }
-  claim if fails refusal {
-    refusal.reservation.status is :collected
-      or rules.is_first_without_a_copy(records, refusal.student)
-  }
-
+// and then moves the fewest reservations. A student whose unacceptable copy can't be replaced is
+// stranded, and the others are served as if that student and that copy weren't on file.
+pub fn allocate(records: Desk) -> Allocation {
+  claim is_best(records.without(result.stranded), result)
   claim never panics except [network.out_of_ids]
   claim terminates
 
+  // This goes first, since the planner replaces copies faster than the search for the stranded.
+  if allocate_to_all(records) is some(allocation) { return allocation }
+
+  kept = stranding.keep_promises(records)
+  stranded = records.requests.keys()
+    .filter(student => records.reservations.has(student) and not kept.has(student))
+  allocation =
+    allocate_to_all(records.without(stranded)) else panic("the other promises can be kept")
+  Allocation { ..allocation, stranded }
+}
+
+// Returns none if someone would have to be stranded.
+fn allocate_to_all(records: Desk) -> Allocation? {
+  claim (result is none) == rules.has_no_answer(records)
+  claim if result is some(allocation) {
+    is_best(records, allocation) and allocation.stranded.is_empty()
+  }
+
   // These go first, since the planner would give such a student a copy that another could use.
-  for student, _ in records.requests {
-    reservation = records.reservations.get(student) else continue
+  for student, reservation in records.reservations {
     if reservation.status is :collected and not records.can_use(student, reservation.barcode) {
-      fail BrokenPromise { student, reservation }
+      return none
     }
   }
 
   proposal = planner.propose(records)
   assignments = proposal.arrangement
   prove rules.is_possible(records, assignments)
-  for student, _ in records.requests {
-    invariant every earlier, _ in records.reservations {
-      assignments.has(earlier)
-        or rules.turn(records, earlier) >= records.requests.size - _rest.size()
-    }
-
-    reservation = records.reservations.get(student) else continue
+  for student, _ in records.reservations {
     if not assignments.has(student) {
-      proof refusal_is_forced(records, assignments, student)
-      fail BrokenPromise { student, reservation }
+      proof has_no_answer(records, assignments, student)
+      return none
     }
   }
 
@@ -99,7 +80,7 @@ pub fn allocate(records: Desk) -> Allocation fails BrokenPromise {
 
   moves = find_moves(records, assignments)
   waiting = find_waiting(records, assignments)
-  Allocation { assignments, moves, waiting }
+  Allocation { assignments, moves, waiting, stranded: [] }
 }
 
 fn find_moves(records: Desk, assignments: Map<Text, Text>) -> Map<Text, Move> {
@@ -138,10 +119,16 @@ fn find_waiting(records: Desk, assignments: Map<Text, Text>) -> List<Text> {
   records.requests.keys().filter(student => not assignments.has(student))
 }
 
-// The reservation is the student's own, and their course doesn't accept its copy.
-spec fn names_a_wrong_edition(records: Desk, refusal: BrokenPromise) -> Bool {
-  records.reservations.get(refusal.student) == refusal.reservation
-    and not rules.is_acceptable(records, refusal.student, refusal.reservation.barcode)
+// All that's promised of an allocation, on a desk where nobody is stranded.
+spec fn is_best(records: Desk, allocation: Allocation) -> Bool {
+  rules.is_allowed(records, allocation.assignments)
+    and rules.serves_the_most(records, allocation.assignments)
+    and rules.serves_in_turn(records, allocation.assignments)
+    and lists_the_moves(records, allocation.assignments, allocation.moves)
+    and lists_the_waiting(records, allocation.assignments, allocation.waiting)
+    and rules.is_in_request_order(records, allocation.assignments.keys())
+    and rules.is_in_request_order(records, allocation.moves.keys())
+    and rules.is_in_request_order(records, allocation.waiting)
 }
 
 // Each move is real, and each reservation without one is as it was.
@@ -170,10 +157,8 @@ spec fn lists_the_waiting(records: Desk, assignments: Map<Text, Text>, waiting: 
 }
 
 // Only holders are ahead of a holder, so serving this one would break another promise.
-proof fn refusal_is_forced(records: Desk, assignments: Map<Text, Text>, student: Text) {
+proof fn has_no_answer(records: Desk, assignments: Map<Text, Text>, student: Text) {
   require records.reservations.has(student)
   require rules.would_displace(records, assignments.keys(), student)
-  require rules.serves_all_ahead(records, assignments, student)
   claim rules.has_no_answer(records)
-  claim rules.is_first_without_a_copy(records, student)
 }

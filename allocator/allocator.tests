@@ -18,7 +18,8 @@ fn chain_desk(bo_status: Status) -> Desk {
 }
 
 test "an empty desk has nothing to report" {
-  expect allocate(Desk.new()) == Allocation { assignments: Map(), moves: Map(), waiting: [] }
+  expect allocate(Desk.new())
+    == Allocation { assignments: Map(), moves: Map(), waiting: [], stranded: [] }
 }
 
 test "a chain of moves serves a newcomer" {
@@ -50,15 +51,14 @@ test "an unacceptable reservation moves, by a chain if it has to" {
   expect allocation.moves.keys() == ["ann", "bo", "cy"]
 }
 
-test "a promise that can't be kept is refused" {
+test "a student whose copy can't be replaced is stranded, and the others keep theirs" {
   (bo_status, status) =
     each((Status.collected, Status.reserved), (Status.reserved, Status.collected))
   var records = chain_desk(bo_status)
   records.add_reservation("cy", "c9", status)
-  expect allocate(records) fails BrokenPromise {
-    student: "cy",
-    reservation: Reservation { barcode: "c9", status },
-  }
+  assignments = Map<Text, Text>.of_pairs([("ann", "c7"), ("bo", "c8")])
+  expect allocate(records)
+    == Allocation { assignments, moves: Map(), waiting: [], stranded: ["cy"] }
 }
 
 // Bo and then Ann hold copies that their course doesn't accept, and only one copy is acceptable.
@@ -75,16 +75,14 @@ fn misfit_desk(bo_status: Status) -> Desk {
   records
 }
 
-test "a refusal doesn't name a student who could be given another copy" {
-  expect allocate(misfit_desk(:collected)) fails BrokenPromise {
-    student: "bo",
-    reservation: Reservation { barcode: "old2", status: :collected },
-  }
+test "a student who can be given another copy isn't stranded along with one who can't" {
+  allocation = allocate(misfit_desk(:collected))
+  expect allocation.stranded == ["bo"]
+  expect allocation.assignments.into_list() == [("ann", "good")]
 }
 
-test "if two promises need one copy, the refusal names the later request" {
-  expect allocate(misfit_desk(:reserved)) fails BrokenPromise {
-    student: "ann",
-    reservation: Reservation { barcode: "old1", status: :reserved },
-  }
+test "if two promises need one copy, the later request is stranded" {
+  allocation = allocate(misfit_desk(:reserved))
+  expect allocation.stranded == ["ann"]
+  expect allocation.assignments.into_list() == [("bo", "good")]
 }

@@ -112,6 +112,21 @@ pub fn Desk.add_reservation(edit self, student: Str, barcode: Str, status: Statu
   @holders[barcode] = student
 }
 
+// Returns the records as they'd be if these students, and the copies that they hold, weren't on
+// file.
+internal fn Desk.without(self, students: [Text]) -> Desk {
+  gone = Set.of(students)
+  Desk {
+    copies: @copies.filter(
+      (barcode, _) => not (@holders.get(barcode) is some(holder) and gone.has(holder))
+    ),
+    courses: @courses,
+    requests: @requests.filter((student, _) => not gone.has(student)),
+    reservations: @reservations.filter((student, _) => not gone.has(student)),
+    holders: @holders.filter((_, holder) => not gone.has(holder)),
+  }
+}
+
 // Returns whether the student's course accepts this copy's edition.
 pub fn Desk.can_use(self, student: Str, barcode: Str) -> Bool {
   course = @requests.get(student) else return false

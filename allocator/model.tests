@@ -2,13 +2,12 @@
 import graph
 import random
 import ./allocator { Desk }
-import ./stranding
 
 // Copies, editions, courses and students are all numbered from 0.
 data World { edition_of: List<Int>, accepted: List<List<Int>>, students: List<Student> }
 data Student { course: Int, reserved: Int?, has_collected: Bool }
 
-// What's the same in all the best arrangements.
+// What's the same in all the best arrangements. It leaves out those who are stranded.
 data Outcome { is_served: List<Bool>, moves: Int }
 
 // The scale is the most students or copies that there may be, and `kinds` the most editions or
@@ -59,17 +58,27 @@ fn World.may_have(self, student: Student, at: Int) -> Bool {
     and (not student.has_collected or student.reserved == at)
 }
 
-// The reservations are added in the order of their copies, which isn't that of the requests.
-fn World.desk(self) -> Desk {
+// The reservations are added in the order of their copies, which isn't that of the requests. The
+// students in `left_out` aren't added, and nor are their copies.
+fn World.desk(self, left_out: [Int] = []) -> Desk {
   var records = Desk.new()
-  for at, edition in @edition_of { records.add_copy("{at}", "{edition}") }
+  for at, edition in @edition_of {
+    if left_out.all(student => @students[student].reserved != at) {
+      records.add_copy("{at}", "{edition}")
+    }
+  }
+
   for course, editions in @accepted {
     for edition in editions { records.accept_edition("{course}", "{edition}") }
   }
 
-  for at, student in @students { records.add_request("{at}", "{student.course}") }
+  for at, student in @students {
+    if not left_out.has(at) { records.add_request("{at}", "{student.course}") }
+  }
+
   for barcode in 0..@edition_of.size {
     at = @students.find_where(student => student.reserved == barcode) else continue
+    if left_out.has(at) { continue }
     records.add_reservation(
       "{at}",
       "{barcode}",
@@ -80,11 +89,24 @@ fn World.desk(self) -> Desk {
   records
 }
 
-// Runs the real library. Returns none if it refuses.
-fn World.allocate(self) -> Outcome? {
-  records = @desk()
-  allocation = allocator.allocate(records) catch _ { return none }
-  is_served = List.filled_by(@students.size, at => not allocation.waiting.has("{at}"))
+// Leaves out the stranded students, and gives their copies an edition that no course accepts.
+fn World.without_stranded(self) -> World {
+  var world = copy self
+  for _, at in reverse @stranded() {
+    held = world.students.remove(at).reserved else panic("only a holder is stranded")
+    world.edition_of[held] = -1
+  }
+
+  world
+}
+
+// Runs the real library.
+fn World.allocate(self) -> Outcome {
+  allocation = allocator.allocate(@desk())
+  is_served = List
+    .filled_by(@students.size, at => "{at}")
+    .filter(name => not allocation.stranded.has(name))
+    .map(name => not allocation.waiting.has(name))
   Outcome { is_served, moves: allocation.moves.size }
 }
 
@@ -184,35 +206,9 @@ fn World.stranded(self) -> List<Int> {
   stranded
 }
 
-// Returns the student whom the real library's refusal names, or none if it doesn't refuse.
-fn World.refused_student(self) -> Int? {
-  records = @desk()
-  _ = allocator.allocate(records) catch refusal { return refusal.student.to_int() }
-  none
-}
-
-// Returns the first student who has collected an unacceptable copy, or else the first who can't be
-// served along with the holders of acceptable copies and the earlier holders of other ones.
-fn World.first_stuck(self) -> Int? {
-  var admitted = List<Student>(), misfits = List<Int>()
-  for at, student in @students {
-    held = student.reserved else continue
-    if @may_have(student, held) { admitted.push(student) } else { misfits.push(at) }
-  }
-
-  if misfits.first_where(at => @students[at].has_collected) is some(at) { return at }
-  for at in misfits {
-    admitted.push(@students[at])
-    if @fewest_moves(admitted) is none { return at }
-  }
-
-  none
-}
-
-// Runs the real library, and returns each student's copy, or none if it refuses.
-fn World.copies_given(self) -> List<Int?>? {
-  records = @desk()
-  allocation = allocator.allocate(records) catch _ { return none }
+// Runs the real library, and returns each student's copy.
+fn World.copies_given(self) -> List<Int?> {
+  allocation = allocator.allocate(@desk())
   List.filled_by(@students.size, at => (try allocation.assignments.get("{at}")).to_int())
 }
 
@@ -247,7 +243,7 @@ test "a small desk gets the best of all possible arrangements" (seed: u64) {
   var rng = random.new(seed)
   for _ in 0..30 {
     world = random_world(edit rng, 6, 6)
-    expect world.allocate() == world.try_everything([])
+    expect world.allocate() == world.without_stranded().try_everything([])
   }
 }
 
@@ -255,7 +251,7 @@ test "a larger desk serves the earliest requests with the fewest moves" (seed: u
   var rng = random.new(seed)
   for _ in 0..10 {
     world = random_world(edit rng, 40, 40)
-    expect world.allocate() == world.admit_in_turn()
+    expect world.allocate() == world.without_stranded().admit_in_turn()
   }
 }
 
@@ -263,7 +259,7 @@ test "so does a desk with many students in each course" (seed: u64) {
   var rng = random.new(seed)
   for _ in 0..5 {
     world = random_world(edit rng, 40, 8)
-    expect world.allocate() == world.admit_in_turn()
+    expect world.allocate() == world.without_stranded().admit_in_turn()
   }
 }
 
@@ -272,28 +268,31 @@ test "a holder is stranded just if their copy can't be replaced in their turn" (
   for (scale, kinds) in [(8, 6), (30, 8), (30, 30)] {
     for _ in 0..10 {
       world = changed_world(edit rng, scale, kinds)
-      kept = stranding.keep_promises(world.desk())
-      left_out = List
-        .filled_by(world.students.size, at => at)
-        .filter(at => world.students[at].reserved is not none and not kept.has("{at}"))
-      expect left_out == world.stranded()
+      expect allocator.allocate(world.desk()).stranded == world.stranded().map(at => "{at}")
     }
   }
 }
 
-test "a refusal names the first student whose promise can't be kept" (seed: u64) {
+test "the others get just what they would if the stranded and their copies weren't on file" (
+  seed: u64,
+) {
   var rng = random.new(seed)
-  for _ in 0..100 {
-    world = random_world(edit rng, 8, 6)
-    expect world.refused_student() == world.first_stuck()
+  for _ in 0..10 {
+    world = changed_world(edit rng, 30, 8)
+    allocation = allocator.allocate(world.desk())
+    others = allocator.allocate(world.desk(left_out: world.stranded()))
+    expect others.stranded.is_empty()
+    expect allocation.assignments.into_list() == others.assignments.into_list()
+    expect allocation.moves.into_list() == others.moves.into_list()
+    expect allocation.waiting == others.waiting
   }
 }
 
 test "of a course's holders of an edition, the latest requests move" (seed: u64) {
   var rng = random.new(seed)
   for _ in 0..20 {
-    world = random_world(edit rng, 40, 8)
-    given = world.copies_given() else continue
+    world = random_world(edit rng, 40, 8).without_stranded()
+    given = world.copies_given()
     for has_moved in world.moves_by_group(given) { expect has_moved.is_sorted() }
   }
 }
@@ -301,8 +300,8 @@ test "of a course's holders of an edition, the latest requests move" (seed: u64)
 test "an edition's free copies go out in the order that they're listed" (seed: u64) {
   var rng = random.new(seed)
   for _ in 0..20 {
-    world = random_world(edit rng, 40, 8)
-    given = world.copies_given() else continue
+    world = random_world(edit rng, 40, 8).without_stranded()
+    given = world.copies_given()
     for edition in 0..8 {
       (free, handed_out) = world.free_and_handed_out(given, edition)
       expect handed_out == free.first_items(handed_out.size)
@@ -310,19 +309,25 @@ test "an edition's free copies go out in the order that they're listed" (seed: u
   }
 }
 
-test "the random desks include refusals, waiting students and several moves" {
+test "the random desks include stranded students, waiting students and several moves" {
   var rng = random.new(1)
-  outcomes = List.filled_by(300, _ => random_world(edit rng, 40, 40).allocate())
-  expect outcomes.count(outcome => outcome is none) >= 10
-  expect outcomes.count(outcome => outcome is some(found) and found.is_served.has(false)) >= 10
-  expect outcomes.count(outcome => outcome is some(found) and found.moves >= 3) >= 10
+  allocations = List.filled_by(300, _ => allocator.allocate(random_world(edit rng, 40, 40).desk()))
+  expect allocations.count(found => not found.stranded.is_empty()) >= 10
+  expect allocations.count(found => not found.waiting.is_empty()) >= 10
+  expect allocations.count(found => found.moves.size >= 3) >= 10
+}
+
+test "the changed desks include ones with several students stranded and several moved" {
+  var rng = random.new(1)
+  allocations = List.filled_by(300, _ => allocator.allocate(changed_world(edit rng, 30, 8).desk()))
+  expect allocations.count(found => found.stranded.size >= 2 and found.moves.size >= 2) >= 30
 }
 
 test "the random desks include a choice of holders to move, and of copies to hand out" {
   var rng = random.new(1), holder_choices = 0, copy_choices = 0
   for _ in 0..300 {
-    world = random_world(edit rng, 40, 8)
-    given = world.copies_given() else continue
+    world = random_world(edit rng, 40, 8).without_stranded()
+    given = world.copies_given()
     holder_choices += world.moves_by_group(given)
       .count(moved => moved.has(true) and moved.has(false))
     (free, handed_out) = world.free_and_handed_out(given, 0)

@@ -98,17 +98,3 @@ pub spec fn serves_in_turn(desk: Desk, arrangement: Map<Text, Text>) -> Bool {
 pub spec fn has_no_answer(desk: Desk) -> Bool {
   every arrangement: Map<Text, Text> { not is_allowed(desk, arrangement) }
 }
-
-// Everyone who's ahead of this student can be served, but not along with them.
-pub spec fn is_first_without_a_copy(desk: Desk, student: Str) -> Bool {
-  (any arrangement: Map<Text, Text> { serves_all_ahead(desk, arrangement, student) })
-    and every arrangement: Map<Text, Text> {
-      if serves_all_ahead(desk, arrangement, student) { not arrangement.has(student) }
-    }
-}
-
-pub spec fn serves_all_ahead(desk: Desk, arrangement: Map<Text, Text>, student: Str) -> Bool {
-  is_possible(desk, arrangement) and every other, _ in desk.requests {
-    if is_ahead(desk, other, student) { arrangement.has(other) }
-  }
-}

@@ -1,6 +1,7 @@
 // allocate COPIES COURSES REQUESTS RESERVATIONS
 //
-// Reads the desk's CSV files, and prints the assignments, the moves and who's still waiting.
+// Reads the desk's CSV files, and prints the assignments, the moves, who's still waiting and who's
+// stranded.
 import allocator { Desk }
 import cli
 import io
@@ -23,7 +24,7 @@ Options is cli.Cli {
 }
 
 // The ways that a run can fail. Each one holds the message for the user.
-type Failure = broken_promise(Text) | bad_input(Text) | write_failed(Text)
+type Failure = stranded(Text) | bad_input(Text) | write_failed(Text)
 
 fn load_file(edit desk: Desk, sheet: Sheet, file: cli.File) {
   path = file.path()
@@ -44,9 +45,15 @@ fn run(options: Options) {
     print_message("warning: these look alike, but count as different editions: {quoted}")
   }
 
-  allocation = allocator.allocate(desk) catch e { fail Failure.broken_promise("{e}") }
+  allocation = allocator.allocate(desk)
   io.with_stdout(printer => printer(report.render(desk, allocation))) catch e {
     fail Failure.write_failed("the output is incomplete: {e.text()}")
+  }
+
+  stranded = allocation.stranded.size
+  if stranded > 0 {
+    subject = if stranded == 1 { "student is" } else { "students are" }
+    fail Failure.stranded("{stranded} {subject} stranded")
   }
 }
 
@@ -62,7 +69,7 @@ fn main() -> u8 {
   options = cli.read<Options>("allocate") catch e { return cli.report(e) }
   run(options) catch failure {
     return match failure {
-      :broken_promise(message) => report_error(1, message)
+      :stranded(message) => report_error(1, message)
       :bad_input(message) => report_error(2, message)
       :write_failed(message) => report_error(3, message)
     }

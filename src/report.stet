@@ -9,11 +9,17 @@ pub fn render(desk: Desk, allocation: Allocation) -> Text {
 
   moves = allocation.moves.map((student, move) => row([student, move.from, "->", move.to]))
   waiting = allocation.waiting.map(student => row([student, desk.requests[student]]))
-  sections = [
+  stranded = allocation.stranded.map(student => {
+    held = desk.reservations[student]
+    row([student, held.barcode, desk.copies[held.barcode], held.status.name])
+  })
+
+  var sections: List<Text> = [
     section("Assignments", assignments),
     section("Moves", moves),
     section("Waiting", waiting),
   ]
+  if not stranded.is_empty() { sections.push(section("Stranded", stranded)) }
   sections.join("\n")
 }
 

@@ -38,13 +38,21 @@ diff expected out
 
 printf 'student,barcode,status\nbo,new,collected\n' > stuck
 expect_exit 1 "$PROGRAM" copies courses requests stuck
-expect_text err "bo's course doesn't accept copy new"
+expect_text out 'bo  new  9e  collected'
+expect_text err '1 student is stranded'
 
 expect_exit 2 "$PROGRAM" copies courses requests missing
 expect_text err 'no such file or folder'
 
 expect_exit 3 sh -c '"$PROGRAM" copies courses requests reservations > /dev/full'
 expect_text err 'the output is incomplete'
+expect_exit 3 sh -c '"$PROGRAM" copies courses requests stuck > /dev/full'
+expect_text err 'the output is incomplete'
+
+# A warning changes neither the report nor the exit code, even if it can't be written.
+printf 'other,8-E\n' >> courses
+expect_exit 0 sh -c '"$PROGRAM" copies courses requests reservations 2> /dev/full'
+diff expected out
 
 expect_exit 0 "$PROGRAM" --help
 expect_text out usage
