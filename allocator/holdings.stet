@@ -26,8 +26,8 @@ pub type Holdings {
   zones: List<Int?>,
 }
 
-// For each edition that a search has reached, in that order, a holder who could take a copy of it.
-type Takers = Map<Int, Int>
+// The editions that a search has reached, in order, and for each a holder who could take a copy.
+type Reach { editions: List<Int>, takers: List<Int?> }
 
 // Everyone starts with their own copy.
 pub fn Holdings.new(
@@ -47,13 +47,13 @@ pub fn Holdings.new(
 pub fn Holdings.replace(edit self, holder: Int) {
   :acceptable_or_own(course) = @needs[holder] else return
   if not @accepted[course].has(@edition_held(holder)) {
-    (takers, found) = @search(holder, course)
+    (reach, found) = @search(holder, course)
     last = found else {
-      for edition, _ in takers { @zones[edition] = holder }
+      for edition in reach.editions { @zones[edition] = holder }
       return
     }
 
-    @follow_chain(holder, takers, last)
+    @follow_chain(holder, reach, last)
   }
 
   @needs[holder] = :acceptable(course)
@@ -70,42 +70,48 @@ fn Holdings.edition_held(self, holder: Int) -> Int { @edition_of[@copy_of[holder
 
 // A breadth-first search for a chain of moves that ends at a free copy, or at the one that `start`
 // gives up. Returns the editions that it reached, and that copy's holder if there's such a chain.
-fn Holdings.search(self, start: Int, start_course: Int) -> (Takers, Int?) {
+fn Holdings.search(self, start: Int, start_course: Int) -> (Reach, Int?) {
   home = @edition_held(start)
   zone = @zones[home]
-  var takers = Takers(), is_offered = List.filled(@accepted.size, false), done = 0
-  @offer(edit takers, zone, start, @accepted[start_course])
-  while done < takers.size {
-    if takers.has(home) { return (takers, start) }
-    for held in @copies[takers.key_at(done)] {
+  var reach = Reach { editions: [], takers: List<Int?>.filled(@zones.size, none) }
+  var is_offered = List.filled(@accepted.size, false), done = 0
+  @offer(edit reach, zone, start, @accepted[start_course])
+  while done < reach.editions.size {
+    for held in @copies[reach.editions[done]] {
       holder = @holder_of[held]
       need = @needs[holder]
-      if need is :anything { return (takers, holder) }
-      if need is :acceptable_or_own(_) { @offer(edit takers, zone, holder, [@edition_of[holder]]) }
+      if need is :anything { return (reach, holder) }
+      if need is :acceptable_or_own(_) { @offer(edit reach, zone, holder, [@edition_of[holder]]) }
       if need is :acceptable(course) | :acceptable_or_own(course) and not is_offered[course] {
         is_offered[course] = true
-        @offer(edit takers, zone, holder, @accepted[course])
+        @offer(edit reach, zone, holder, @accepted[course])
       }
+
+      if reach.takers[home] is not none { return (reach, start) }
     }
 
     done += 1
   }
 
-  (takers, none)
+  (reach, none)
 }
 
 // Makes a holder the taker of each of these editions that's in the zone, and has none yet.
-fn Holdings.offer(self, edit takers: Takers, zone: Int?, holder: Int, editions: [Int]) {
+fn Holdings.offer(self, edit reach: Reach, zone: Int?, holder: Int, editions: [Int]) {
   for edition in editions {
-    if @zones[edition] == zone and not takers.has(edition) { takers[edition] = holder }
+    if reach.takers[edition] is none and @zones[edition] == zone {
+      reach.takers[edition] = holder
+      reach.editions.push(edition)
+    }
   }
 }
 
 // `start` takes the copy at the chain's end, and exchanges their way back to an acceptable one.
-fn Holdings.follow_chain(edit self, start: Int, takers: Takers, last: Int) {
+fn Holdings.follow_chain(edit self, start: Int, reach: Reach, last: Int) {
   @exchange(start, last)
   loop {
-    taker = takers[@edition_held(start)]
+    taker = reach.takers[@edition_held(start)]
+      else panic("a chain stays in the editions that were reached")
     if taker == start { return }
     @exchange(start, taker)
   }

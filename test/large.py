@@ -12,8 +12,8 @@ import time
 STUDENTS = int(sys.argv[1]) if len(sys.argv) > 1 else 50_000
 
 
-def run(shape, copies, courses, requests, reservations):
-    """Checks the rules on what's printed, and returns the numbers of served and moved students."""
+def execute(shape, copies, courses, requests, reservations):
+    """Returns what the program does with these records."""
     files = {
         "barcode,edition": copies.items(),
         "course,edition": [(name, edition) for name in courses for edition in courses[name]],
@@ -27,13 +27,24 @@ def run(shape, copies, courses, requests, reservations):
 
     command = [os.environ["PROGRAM"], *names]
     start = time.monotonic()
-    report = subprocess.check_output(command, text=True)
+    result = subprocess.run(command, capture_output=True, text=True)
     print(f"{shape}: {time.monotonic() - start:.2f} s")
-    assert report == subprocess.check_output(command, text=True), "a second run differs"
+    assert result.stdout == subprocess.run(command, capture_output=True, text=True).stdout, "a second run differs"
+    return result
 
-    assigned, moves, waiting = [
-        [line.split() for line in section.splitlines()[1:]] for section in report.split("\n\n")
-    ]
+
+def rows_of(section):
+    return [line.split() for line in section.splitlines()[1:]]
+
+
+def run(shape, copies, courses, requests, reservations):
+    """Checks the rules on what's printed, and returns the numbers of served and moved students."""
+    return check(execute(shape, copies, courses, requests, reservations), copies, courses, requests, reservations)
+
+
+def check(result, copies, courses, requests, reservations):
+    assert (result.returncode, result.stderr) == (0, "")
+    assigned, moves, waiting = map(rows_of, result.stdout.split("\n\n"))
     given = {row[0]: row[1] for row in assigned}
     assert len(set(given.values())) == len(assigned)
     assert all(copies[given[student]] in courses[requests[student]] for student in given)
@@ -47,6 +58,28 @@ def run(shape, copies, courses, requests, reservations):
     changes = {student: "moved" if student in moved else labels[held[1]] for student, held in reservations.items()}
     assert all(row[2:] == [copies[row[1]], changes.get(row[0], "new")] for row in assigned)
     return len(given), len(moved)
+
+
+def run_with_stranded(shape, copies, courses, requests, reservations):
+    """Checks that the others are served as if the stranded weren't on file, and returns the stranded."""
+    result = execute(shape, copies, courses, requests, reservations)
+    report, _, section = result.stdout.partition("\nStranded: ")
+    stranded = {student: held for student, *held in rows_of(section)}
+    assert (result.returncode, result.stderr) == (1, f"allocate: {len(stranded)} students are stranded\n")
+    assert list(stranded) == [student for student in requests if student in stranded]
+    for student, (barcode, edition, status) in stranded.items():
+        assert reservations[student] == (barcode, status)
+        assert edition == copies[barcode] and edition not in courses[requests[student]]
+
+    def without(records, keys):
+        return {key: value for key, value in records.items() if key not in keys}
+
+    held = {barcode for barcode, _, _ in stranded.values()}
+    rest = (without(copies, held), courses, without(requests, stranded), without(reservations, stranded))
+    others = execute(f"{shape}, without the stranded", *rest)
+    check(others, *rest)
+    assert report == others.stdout
+    return list(stranded)
 
 
 def one_long_chain():
@@ -68,9 +101,8 @@ def one_popular_book():
     assert run("one popular book", copies, courses, requests, reservations) == (2 * third, third)
 
 
-def tangled_campus():
+def draw_campus(rng, share_with_copies):
     """Courses overlap at random, and there are about as many copies as students."""
-    rng = random.Random(1)
     editions = [f"e{i}" for i in range(STUDENTS // 50)]
     copies = {f"c{i}": rng.choice(editions) for i in range(STUDENTS)}
     courses = {f"k{i}": rng.sample(editions, rng.randint(1, 5)) for i in range(STUDENTS // 25)}
@@ -83,13 +115,44 @@ def tangled_campus():
     reservations = {}
     for student, course in requests.items():
         shelf = shelves[rng.choice(courses[course])]
-        if shelf and rng.random() < 0.6:
+        if shelf and rng.random() < share_with_copies:
             reservations[student] = (shelf.pop(), "collected" if rng.random() < 0.2 else "reserved")
 
+    return copies, courses, requests, reservations
+
+
+def tangled_campus():
+    copies, courses, requests, reservations = draw_campus(random.Random(1), 0.6)
     served, moved = run("tangled campus", copies, courses, requests, reservations)
     assert len(reservations) < served < STUDENTS and moved > 0
+
+
+def changed_campus():
+    """Most copies are promised, and then a quarter of the courses change their lists."""
+    rng = random.Random(2)
+    copies, courses, requests, reservations = draw_campus(rng, 1)
+    editions = sorted(set(copies.values()))
+    for course in rng.sample(list(courses), len(courses) // 4):
+        courses[course] = rng.sample(editions, rng.randint(1, 5))
+
+    misfits = sum(copies[barcode] not in courses[requests[student]] for student, (barcode, _) in reservations.items())
+    stranded = run_with_stranded("changed campus", copies, courses, requests, reservations)
+    assert STUDENTS // 50 < len(stranded) < misfits - STUDENTS // 50
+
+
+def long_dead_end():
+    """A tenth of the students hold dropped editions, and could only join a chain that frees nothing."""
+    misfits = STUDENTS // 10
+    chain = STUDENTS - misfits
+    copies = {f"c{i}": f"e{i}" for i in range(STUDENTS)}
+    courses = {f"k{i}": [f"e{i}", f"e{min(i + 1, chain - 1)}"] for i in range(chain)}
+    requests = {f"s{i}": f"k{i}" if i < chain else f"k{(i - chain) // 10}" for i in range(STUDENTS)}
+    reservations = {f"s{i}": (f"c{i}", "reserved") for i in range(STUDENTS)}
+    assert run_with_stranded("long dead end", copies, courses, requests, reservations) == list(requests)[chain:]
 
 
 one_long_chain()
 one_popular_book()
 tangled_campus()
+changed_campus()
+long_dead_end()
