@@ -98,3 +98,31 @@ pub spec fn serves_in_turn(desk: Desk, arrangement: Map<Text, Text>) -> Bool {
 pub spec fn has_no_answer(desk: Desk) -> Bool {
   every arrangement: Map<Text, Text> { not is_allowed(desk, arrangement) }
 }
+
+pub spec fn gets_acceptable_copy(desk: Desk, arrangement: Map<Text, Text>, student: Str) -> Bool {
+  arrangement.get(student) is some(barcode) and is_acceptable(desk, student, barcode)
+}
+
+// It keeps every rule, except that a holder may be left with their own unacceptable copy.
+pub spec fn is_tolerable(desk: Desk, arrangement: Map<Text, Text>) -> Bool {
+  shares_no_copy(arrangement)
+    and leaves_collected_copies(desk, arrangement)
+    and every student, reservation in desk.reservations {
+      gets_acceptable_copy(desk, arrangement, student)
+        or arrangement.get(student) == reservation.barcode
+    }
+}
+
+// Any way to give this student an acceptable copy denies one to a served holder who asked earlier.
+pub spec fn is_irreplaceable(desk: Desk, served: [Text], student: Str) -> Bool {
+  opaque
+  every other: Map<Text, Text> {
+    if is_tolerable(desk, other) and gets_acceptable_copy(desk, other, student) {
+      any loser in served {
+        desk.reservations.has(loser)
+          and turn(desk, loser) < turn(desk, student)
+          and not gets_acceptable_copy(desk, other, loser)
+      }
+    }
+  }
+}

@@ -1,18 +1,92 @@
 // Decides who's stranded: left with their own copy, though their course doesn't accept it.
 
+part proofs/stranding
+
 import ./desk { Desk }
 import ./holdings { Holdings, Need }
+import ./rules
 
 // Returns an acceptable copy for each holder who isn't stranded. That shows that they can all have
 // one, but it isn't their final copy, since it takes no account of newcomers or of needless moves.
 pub fn keep_promises(desk: Desk) -> Map<Text, Text> {
+  claim strands_the_rest(desk, result)
+  claim every student, _ in desk.reservations {
+    result.has(student)
+      or (not rules.holds_acceptable_copy(desk, student)
+        and rules.is_irreplaceable(desk, result.keys(), student))
+  }
+
+  claim never panics
+  claim terminates
+
   var held = starting_holdings(desk)
+  spec var replaced: [Text] = []
   for student, _ in desk.requests {
+    invariant models(desk, held), held.meets_needs(), held.has_true_zones()
+    invariant has_needs(desk, held, replaced)
+    invariant every earlier in replaced {
+      is_movable_misfit(desk, earlier)
+        and rules.turn(desk, earlier) < desk.requests.size - _rest.size()
+    }
+
+    invariant every earlier, _ in desk.reservations {
+      if is_movable_misfit(desk, earlier) and not _rest.has(earlier) {
+        replaced.has(earlier) or rules.is_irreplaceable(desk, replaced, earlier)
+      }
+    }
+
     reservation = desk.reservations.get(student) else continue
-    held.replace(number(desk.copies, reservation.barcode))
+    holder = number(desk.copies, reservation.barcode)
+    spec before = held
+    held.replace(holder)
+    spec earlier_replaced = replaced
+    spec replaced = if held.needs[holder] != before.needs[holder] {
+      replaced + [student]
+    } else {
+      replaced
+    }
+
+    prove if held.needs[holder] is :acceptable_or_own(_) {
+      rules.is_irreplaceable(desk, earlier_replaced, student)
+    } by {
+      ruled_out_is_irreplaceable(desk, before, earlier_replaced, student)
+    }
+
+    proof still_irreplaceable(desk, earlier_replaced, replaced)
   }
 
   held.restore_own_copies()
+  prove models(desk, held), held.meets_needs(), has_needs(desk, held, replaced)
+  kept = acceptable_copies(desk, held)
+  proof keeps_the_replaced(desk, held, replaced, kept)
+  proof still_irreplaceable(desk, replaced, kept.keys())
+  prove every student, _ in desk.reservations {
+    if desk.has_collected(student) and not kept.has(student) {
+      rules.is_irreplaceable(desk, kept.keys(), student)
+    }
+  }
+
+  kept
+}
+
+// The holders in `kept` have different acceptable copies, even with every other holder on their
+// own.
+pub spec fn strands_the_rest(desk: Desk, kept: Map<Text, Text>) -> Bool {
+  rules.gives_acceptable_copies(desk, kept)
+    and rules.shares_no_copy(kept)
+    and (every student, barcode in kept {
+      desk.reservations.get(student) is some(reservation)
+        and (reservation.status is :reserved or barcode == reservation.barcode)
+    })
+    and every student, reservation in desk.reservations {
+      kept.has(student) or not rules.is_given(kept, reservation.barcode)
+    }
+}
+
+fn acceptable_copies(desk: Desk, held: Holdings) -> Map<Text, Text> {
+  proved require held.needs.size == desk.copies.size
+  claim lists_acceptable_copies(desk, held, result)
+
   var kept = Map<Text, Text>()
   for student, reservation in desk.reservations {
     barcode = desk.copies.key_at(held.copy_of[number(desk.copies, reservation.barcode)])
@@ -23,11 +97,41 @@ pub fn keep_promises(desk: Desk) -> Map<Text, Text> {
 }
 
 fn starting_holdings(desk: Desk) -> Holdings {
+  claim models(desk, result), result.meets_needs(), result.has_true_zones()
+  claim has_needs(desk, result, [])
+  claim never panics
+
   var editions = Map<Text, ()>(), edition_of = List<Int>()
-  for _, edition in desk.copies { edition_of.push(editions.position_or_insert(edition, ())) }
+  for _, edition in desk.copies {
+    invariant edition_of.size == desk.copies.size - _rest.size(), editions.size <= edition_of.size
+    invariant every at, known in edition_of { editions.position(desk.copies.value_at(at)) == known }
+
+    edition_of.push(editions.position_or_insert(edition, ()))
+  }
+
   accepted = desk.courses.map((_, names) => names.filter_map(name => editions.position(name)))
+  prove every course, listed in accepted {
+    every at, known in edition_of {
+      listed.has(known) == desk.courses.value_at(course).has(desk.copies.value_at(at))
+    }
+  }
+
   var needs = List.filled(desk.copies.size, Need.anything)
   for student, reservation in desk.reservations {
+    invariant needs.size == desk.copies.size
+    invariant every done, _ in desk.reservations {
+      _rest.has(done) or needs[own_number(desk, done)] == need_of(desk, [], done)
+    }
+
+    invariant every at, need in needs {
+      need is :anything
+        or any _, promise in desk.reservations { promise.barcode == desk.copies.key_at(at) }
+    }
+
+    invariant every need in needs {
+      if need is :acceptable(course) | :acceptable_or_own(course) { 0 <= course < accepted.size }
+    }
+
     needs[number(desk.copies, reservation.barcode)] = starting_need(desk, student)
   }
 

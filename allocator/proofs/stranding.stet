@@ -1,0 +1,125 @@
+// How the holdings' numbers follow from the desk's records, for the proofs in stranding.stet.
+
+part of stranding
+
+spec fn own_number(desk: Desk, student: Str) -> Int {
+  reservation = desk.reservations.get(student) else return -1
+  desk.copies.position(reservation.barcode) else -1
+}
+
+spec fn course_number(desk: Desk, student: Str) -> Int {
+  course = desk.requests.get(student) else return -1
+  desk.courses.position(course) else -1
+}
+
+// The student holds an unacceptable copy that they haven't collected.
+spec fn is_movable_misfit(desk: Desk, student: Str) -> Bool {
+  desk.reservations.has(student)
+    and not desk.has_collected(student)
+    and not rules.holds_acceptable_copy(desk, student)
+}
+
+// Each course accepts the same copies in both.
+spec fn models(desk: Desk, held: Holdings) -> Bool {
+  held.edition_of.size == desk.copies.size
+    and held.accepted.size == desk.courses.size
+    and every course, listed in held.accepted {
+      every at, edition in held.edition_of {
+        listed.has(edition) == desk.courses.value_at(course).has(desk.copies.value_at(at))
+      }
+    }
+}
+
+spec fn need_of(desk: Desk, replaced: [Text], student: Str) -> Need {
+  if desk.has_collected(student) { return :own_copy }
+  course = course_number(desk, student)
+  if is_movable_misfit(desk, student) and not replaced.has(student) {
+    :acceptable_or_own(course)
+  } else {
+    :acceptable(course)
+  }
+}
+
+// Each student with a reservation has their need, and every other holder is a stand-in.
+spec fn has_needs(desk: Desk, held: Holdings, replaced: [Text]) -> Bool {
+  held.needs.size == desk.copies.size
+    and (every student, _ in desk.reservations {
+      held.needs.get(own_number(desk, student)) == need_of(desk, replaced, student)
+    })
+    and every at, need in held.needs {
+      need is :anything
+        or any _, promise in desk.reservations { promise.barcode == desk.copies.key_at(at) }
+    }
+}
+
+spec fn lists_acceptable_copies(desk: Desk, held: Holdings, kept: Map<Text, Text>) -> Bool {
+  (every student, _ in kept { desk.reservations.has(student) })
+    and every student, _ in desk.reservations {
+      barcode = desk.copies.key_at(held.copy_of[own_number(desk, student)])
+      kept.get(student)
+        == if rules.is_acceptable(desk, student, barcode) { some(barcode) } else { none }
+    }
+}
+
+// The number of the copy that an arrangement gives to this holder, or -1 for a stand-in.
+spec fn number_given(desk: Desk, arrangement: Map<Text, Text>, holder: Int) -> Int {
+  entry = desk.reservations.entry_list().first_where(entry => own_number(desk, entry.key) == holder)
+    else return -1
+  barcode = arrangement.get(entry.key) else return -1
+  desk.copies.position(barcode) else -1
+}
+
+proof fn ruled_out_is_irreplaceable(desk: Desk, held: Holdings, replaced: [Text], student: Text) {
+  require models(desk, held), has_needs(desk, held, replaced), desk.reservations.has(student)
+  require every earlier in replaced {
+    desk.reservations.has(earlier) and rules.turn(desk, earlier) < rules.turn(desk, student)
+  }
+
+  require held.rules_out(own_number(desk, student), course_number(desk, student))
+  claim rules.is_irreplaceable(desk, replaced, student)
+
+  prove every other: Map<Text, Text> {
+    if rules.is_tolerable(desk, other)
+        and every earlier in replaced { rules.gets_acceptable_copy(desk, other, earlier) } {
+      not rules.gets_acceptable_copy(desk, other, student)
+    }
+  } by {
+    numbers = range_list(0, held.needs.size).map(holder => number_given(desk, other, holder))
+    prove every name, _ in desk.reservations {
+      other.get(name) is some(barcode)
+        and desk.copies.position(barcode) == numbers[own_number(desk, name)]
+    }
+
+    prove held.fits(numbers)
+  }
+}
+
+proof fn still_irreplaceable(desk: Desk, served: [Text], more: [Text]) {
+  require every student in served {
+    if desk.reservations.has(student) { more.has(student) }
+  }
+
+  claim every student: Text {
+    if rules.is_irreplaceable(desk, served, student) { rules.is_irreplaceable(desk, more, student) }
+  }
+}
+
+proof fn keeps_the_replaced(desk: Desk, held: Holdings, replaced: [Text], kept: Map<Text, Text>) {
+  require models(desk, held), held.meets_needs(), has_needs(desk, held, replaced)
+  require every holder, at in held.copy_of {
+    at == holder or held.edition_of[at] != held.edition_of[holder]
+  }
+
+  require lists_acceptable_copies(desk, held, kept)
+  require every student in replaced { is_movable_misfit(desk, student) }
+  claim strands_the_rest(desk, kept)
+  claim every student, _ in desk.reservations {
+    if rules.holds_acceptable_copy(desk, student) or replaced.has(student) { kept.has(student) }
+  }
+
+  prove every student, _ in desk.reservations {
+    holder = own_number(desk, student)
+    held.allows(holder, held.edition_held(holder))
+      and if desk.has_collected(student) or not kept.has(student) { held.copy_of[holder] == holder }
+  }
+}
