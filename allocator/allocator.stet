@@ -32,7 +32,24 @@ pub data Move { from: Text, to: Text }
 // and then moves the fewest reservations. A student whose unacceptable copy can't be replaced is
 // stranded, and the others are served as if that student and that copy weren't on file.
 pub fn allocate(records: Desk) -> Allocation {
-  claim is_best(records.without(result.stranded), result)
+  claim keeps_every_rule(records.without(result.stranded), result)
+  claim rules.is_in_request_order(records, result.stranded)
+  claim result.stranded.is_empty() == not rules.has_no_answer(records)
+  claim every student in result.stranded {
+    records.reservations.has(student)
+      and not rules.holds_acceptable_copy(records, student)
+      and rules.is_irreplaceable(records, result.assignments.keys(), student)
+  }
+
+  // Nobody loses their book, and nobody is sent for a copy that a stranded student has.
+  claim every student, reservation in records.reservations {
+    if result.stranded.has(student) {
+      not rules.is_given(result.assignments, reservation.barcode)
+    } else {
+      rules.gets_acceptable_copy(records, result.assignments, student)
+    }
+  }
+
   claim never panics except [network.out_of_ids]
   claim terminates
 
@@ -40,10 +57,12 @@ pub fn allocate(records: Desk) -> Allocation {
   if allocate_to_all(records) is some(allocation) { return allocation }
 
   kept = stranding.keep_promises(records)
-  stranded = records.requests.keys()
-    .filter(student => records.reservations.has(student) and not kept.has(student))
-  allocation =
-    allocate_to_all(records.without(stranded)) else panic("the other promises can be kept")
+  stranded = find_stranded(records, kept)
+  others = records.without(stranded)
+  proof others_have_an_answer(records, kept, stranded, others)
+  allocation = allocate_to_all(others) else panic("the other promises can be kept")
+  prove every student, _ in kept { allocation.assignments.has(student) }
+  proof stranding.still_irreplaceable(records, kept.keys(), allocation.assignments.keys())
   Allocation { ..allocation, stranded }
 }
 
@@ -51,7 +70,7 @@ pub fn allocate(records: Desk) -> Allocation {
 fn allocate_to_all(records: Desk) -> Allocation? {
   claim (result is none) == rules.has_no_answer(records)
   claim if result is some(allocation) {
-    is_best(records, allocation) and allocation.stranded.is_empty()
+    keeps_every_rule(records, allocation) and allocation.stranded.is_empty()
   }
 
   // These go first, since the planner would give such a student a copy that another could use.
@@ -119,8 +138,19 @@ fn find_waiting(records: Desk, assignments: Map<Text, Text>) -> List<Text> {
   records.requests.keys().filter(student => not assignments.has(student))
 }
 
+fn find_stranded(records: Desk, kept: Map<Text, Text>) -> List<Text> {
+  claim every student: Text {
+    result.has(student) == (records.reservations.has(student) and not kept.has(student))
+  }
+
+  claim rules.is_in_request_order(records, result)
+
+  records.requests.keys()
+    .filter(student => records.reservations.has(student) and not kept.has(student))
+}
+
 // All that's promised of an allocation, on a desk where nobody is stranded.
-spec fn is_best(records: Desk, allocation: Allocation) -> Bool {
+spec fn keeps_every_rule(records: Desk, allocation: Allocation) -> Bool {
   rules.is_allowed(records, allocation.assignments)
     and rules.serves_the_most(records, allocation.assignments)
     and rules.serves_in_turn(records, allocation.assignments)
@@ -161,4 +191,38 @@ proof fn has_no_answer(records: Desk, assignments: Map<Text, Text>, student: Tex
   require records.reservations.has(student)
   require rules.would_displace(records, assignments.keys(), student)
   claim rules.has_no_answer(records)
+}
+
+// The copies in `kept` are all still on file once the stranded students' are gone.
+proof fn others_have_an_answer(
+  records: Desk,
+  kept: Map<Text, Text>,
+  stranded: [Text],
+  others: Desk,
+) {
+  require stranding.strands_the_rest(records, kept), identical(others, records.without(stranded))
+  require every student: Text {
+    stranded.has(student) == (records.reservations.has(student) and not kept.has(student))
+  }
+
+  claim every student: Text {
+    others.requests.get(student)
+      == if stranded.has(student) { none } else { records.requests.get(student) }
+  }
+
+  claim every student: Text {
+    others.reservations.get(student)
+      == if stranded.has(student) { none } else { records.reservations.get(student) }
+  }
+
+  claim every barcode: Text {
+    others.copies.get(barcode)
+      == if stranded.any(student => records.reservations[student].barcode == barcode) {
+        none
+      } else {
+        records.copies.get(barcode)
+      }
+  }
+
+  claim rules.is_allowed(others, kept)
 }

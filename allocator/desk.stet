@@ -115,6 +115,18 @@ pub fn Desk.add_reservation(edit self, student: Str, barcode: Str, status: Statu
 // Returns the records as they'd be if these students, and the copies that they hold, weren't on
 // file.
 internal fn Desk.without(self, students: [Text]) -> Desk {
+  claim identical(result.courses, @courses)
+  claim drops_entries(@requests, result.requests, student => students.has(student))
+  claim drops_entries(@reservations, result.reservations, student => students.has(student))
+  claim drops_entries(
+    @copies,
+    result.copies,
+    barcode => students.any(student => @is_promised(barcode, student)),
+  )
+  claim if students.is_empty() { identical(result, self) }
+  claim never panics
+
+  if students.is_empty() { return self }
   gone = Set.of(students)
   Desk {
     copies: @copies.filter(
@@ -150,4 +162,13 @@ spec fn adds_entry<V: Copy>(
   value: read V,
 ) -> Bool {
   identical(after.entry_list(), before.entry_list() + [MapEntry { key, value }])
+}
+
+// Just the entries with these keys are gone, and the others stay as they were, in their order.
+spec fn drops_entries<V: Copy>(
+  before: Map<Text, V>,
+  after: Map<Text, V>,
+  is_dropped: fn(Text) -> Bool,
+) -> Bool {
+  identical(after.entry_list(), before.entry_list().filter(entry => not is_dropped(entry.key)))
 }

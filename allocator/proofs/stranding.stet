@@ -94,7 +94,7 @@ proof fn ruled_out_is_irreplaceable(desk: Desk, held: Holdings, replaced: [Text]
   }
 }
 
-proof fn still_irreplaceable(desk: Desk, served: [Text], more: [Text]) {
+pub proof fn still_irreplaceable(desk: Desk, served: [Text], more: [Text]) {
   require every student in served {
     if desk.reservations.has(student) { more.has(student) }
   }
