@@ -85,7 +85,7 @@ fn allocate_to_all(records: Desk) -> Allocation? {
   prove rules.is_possible(records, assignments)
   for student, _ in records.reservations {
     if not assignments.has(student) {
-      proof has_no_answer(records, assignments, student)
+      proof promise_cannot_be_kept(records, assignments, student)
       return none
     }
   }
@@ -187,7 +187,7 @@ spec fn lists_the_waiting(records: Desk, assignments: Map<Text, Text>, waiting: 
 }
 
 // Only holders are ahead of a holder, so serving this one would break another promise.
-proof fn has_no_answer(records: Desk, assignments: Map<Text, Text>, student: Text) {
+proof fn promise_cannot_be_kept(records: Desk, assignments: Map<Text, Text>, student: Text) {
   require records.reservations.has(student)
   require rules.would_displace(records, assignments.keys(), student)
   claim rules.has_no_answer(records)

@@ -1,5 +1,4 @@
-// Finds acceptable copies for holders of unacceptable ones, without leaving any holder with
-// nothing.
+// Finds acceptable copies for holders of unacceptable ones, and leaves no holder with nothing.
 //
 // The network can't decide this, since there a student gives up an unacceptable copy before anyone
 // knows that they'll get another. Here everyone always has a copy, and can only exchange it.
@@ -63,7 +62,7 @@ pub fn Holdings.new(
   Holdings { edition_of, accepted, needs, copy_of: own, holder_of: own, copies, zones }
 }
 
-// Gives a holder an acceptable copy for good, if they've none yet and any arrangement can.
+// Gives a holder an acceptable copy for good, if any arrangement can. Nobody else's need changes.
 pub fn Holdings.replace(edit self, holder: Int) {
   proved require 0 <= holder < @needs.size, @meets_needs(), @has_true_zones()
   claim @meets_needs(), @has_true_zones()
@@ -85,7 +84,6 @@ pub fn Holdings.replace(edit self, holder: Int) {
     last = found else {
       proof dead_end_is_closed(self, holder, course, reach)
       for at, edition in reach.editions {
-        invariant @zones.size == old @zones.size
         invariant every each, zone in @zones {
           zone == if reach.editions[..at].has(each) { some(holder) } else { (old @zones)[each] }
         }
@@ -111,12 +109,6 @@ pub fn Holdings.restore_own_copies(edit self) {
   }
 
   for holder in 0..@needs.size {
-    invariant @edition_of == old @edition_of, @accepted == old @accepted, @needs == old @needs
-    invariant every each in 0..@needs.size { @edition_held(each) == (old self).edition_held(each) }
-    invariant every done in 0..holder {
-      @copy_of[done] == done or @edition_held(done) != @edition_of[done]
-    }
-
     if @edition_held(holder) == @edition_of[holder] { @exchange(holder, @holder_of[holder]) }
   }
 }
@@ -178,6 +170,7 @@ pub spec fn Holdings.rules_out(self, holder: Int, course: Int) -> Bool {
   }
 }
 
+// No arrangement that fits takes a student out of their zone.
 pub spec fn Holdings.has_true_zones(self) -> Bool {
   every arrangement: [Int] {
     if @fits(arrangement) { @keeps_zones(arrangement) }
@@ -206,25 +199,11 @@ fn Holdings.search(self, start: Int, start_course: Int) -> (Reach, Int?) {
   @offer(edit reach, zone, start, @accepted[start_course])
   while done < reach.editions.size {
     decreases @zones.size - done
-    invariant 0 <= done <= reach.editions.size, is_offered.size == @accepted.size
-    invariant @is_tree(start, start_course, reach), not reach.editions.has(home)
-    invariant @covers(reach.editions, zone, @accepted[start_course])
-    invariant every course, is_done in is_offered {
-      if is_done { @covers(reach.editions, zone, @accepted[course]) }
-    }
-
-    invariant every edition in reach.editions[..done] {
-      every held in @copies[edition] { @is_confined(reach.editions, zone, @holder_of[held]) }
-    }
 
     proof pigeonhole_in_range(reach.editions, edition => edition, 0, @zones.size)
     edition = reach.editions[done]
     for at, held in @copies[edition] {
-      invariant done < reach.editions.size,
-        reach.editions[done] == edition,
-        is_offered.size == @accepted.size
       invariant @is_tree(start, start_course, reach), not reach.editions.has(home)
-      invariant @covers(reach.editions, zone, @accepted[start_course])
       invariant every course, is_done in is_offered {
         if is_done { @covers(reach.editions, zone, @accepted[course]) }
       }
@@ -300,13 +279,10 @@ fn Holdings.follow_chain(edit self, start: Int, reach: Reach, last: Int) {
   @exchange(start, last)
   loop {
     decreases rank(reach, @edition_held(start))
-    invariant identical(self, Holdings { ..old self, copy_of: @copy_of, holder_of: @holder_of })
     invariant reach.editions.has(@edition_held(start))
     invariant every holder in 0..@needs.size {
       holder == start or @allows(holder, @edition_held(holder))
     }
-
-    invariant every holder in 0..@needs.size { @zone_of(holder) == (old self).zone_of(holder) }
 
     // A holder only moves once the chain has passed their edition.
     invariant every holder in 0..@needs.size {

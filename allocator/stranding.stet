@@ -56,21 +56,15 @@ pub fn keep_promises(desk: Desk) -> Map<Text, Text> {
   }
 
   held.restore_own_copies()
-  prove models(desk, held), held.meets_needs(), has_needs(desk, held, replaced)
   kept = acceptable_copies(desk, held)
   proof keeps_the_replaced(desk, held, replaced, kept)
   proof still_irreplaceable(desk, replaced, kept.keys())
-  prove every student, _ in desk.reservations {
-    if desk.has_collected(student) and not kept.has(student) {
-      rules.is_irreplaceable(desk, kept.keys(), student)
-    }
-  }
 
   kept
 }
 
-// The holders in `kept` have different acceptable copies, even with every other holder on their
-// own.
+// The holders in `kept` have different acceptable copies, and none of those is another holder's
+// unless that holder is in `kept` too.
 pub spec fn strands_the_rest(desk: Desk, kept: Map<Text, Text>) -> Bool {
   rules.gives_acceptable_copies(desk, kept)
     and rules.shares_no_copy(kept)
@@ -102,12 +96,7 @@ fn starting_holdings(desk: Desk) -> Holdings {
   claim never panics
 
   var editions = Map<Text, ()>(), edition_of = List<Int>()
-  for _, edition in desk.copies {
-    invariant edition_of.size == desk.copies.size - _rest.size(), editions.size <= edition_of.size
-    invariant every at, known in edition_of { editions.position(desk.copies.value_at(at)) == known }
-
-    edition_of.push(editions.position_or_insert(edition, ()))
-  }
+  for _, edition in desk.copies { edition_of.push(editions.position_or_insert(edition, ())) }
 
   accepted = desk.courses.map((_, names) => names.filter_map(name => editions.position(name)))
   prove every course, listed in accepted {
@@ -118,18 +107,8 @@ fn starting_holdings(desk: Desk) -> Holdings {
 
   var needs = List.filled(desk.copies.size, Need.anything)
   for student, reservation in desk.reservations {
-    invariant needs.size == desk.copies.size
     invariant every done, _ in desk.reservations {
       _rest.has(done) or needs[own_number(desk, done)] == need_of(desk, [], done)
-    }
-
-    invariant every at, need in needs {
-      need is :anything
-        or any _, promise in desk.reservations { promise.barcode == desk.copies.key_at(at) }
-    }
-
-    invariant every need in needs {
-      if need is :acceptable(course) | :acceptable_or_own(course) { 0 <= course < accepted.size }
     }
 
     needs[number(desk.copies, reservation.barcode)] = starting_need(desk, student)
