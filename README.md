@@ -81,7 +81,7 @@ The proofs cover the library, from the calls that fill a `Desk` to the answer th
 - It starts empty. Each copy, edition, request and reservation is stored as given, after the earlier ones, which stay as they were. Accepting an edition again changes nothing.
 - A record is refused only if it repeats a barcode or a student, names something unknown, or promises a copy that's already promised. Such a record is always refused, and changes nothing.
 
-**Proved of every allocation.**
+**Proved of every allocation,** on the records without the stranded students and their copies. All other records stay as they were, in their order.
 - Everyone who was promised a book has one, and a collected copy stays with its student.
 - Each copy that's assigned is the desk's, is in an edition that the student's course accepts, and goes to only one student.
 - No other arrangement that keeps those rules serves more students.
@@ -89,17 +89,20 @@ The proofs cover the library, from the calls that fill a `Desk` to the answer th
 - The moves are exactly the reservations whose copy changed, and those waiting are exactly the students who asked and got none.
 - The assignments, the moves and those waiting are each in request order, with nobody listed twice.
 
-**Proved of a refusal.**
-- `allocate` refuses exactly when no arrangement keeps the rules.
-- It names a student and their own reservation, whose edition their course doesn't accept.
-- If that copy is uncollected, the student can't be served along with the holders of acceptable copies and the other holders who asked earlier, though all of those can be served.
+**Proved of who is stranded.**
+- Each holder is either assigned an acceptable copy or listed as stranded, never both. The list is in request order, with nobody on it twice.
+- A stranded student holds a copy that their course doesn't accept, and that copy is assigned to nobody.
+- No arrangement gives a stranded student an acceptable copy, while the earlier holders who aren't stranded have one too, every other holder has one or their own, and collected copies stay put.
+- Nobody is stranded exactly when some arrangement gives every holder an acceptable copy and leaves collected copies where they are.
 
-**Proved of the search.** `allocate` always ends with an allocation or a refusal. It never panics, unless its search needs over 2^32 nodes. It uses one for each course and each edition, though that count isn't proved. Running out of memory isn't covered, and nor is how long it takes. It still audits each answer as it runs, and that audit is proved to pass.
+**Proved of the search.** `allocate` always ends with an allocation. It never panics, unless its search needs over 2^32 nodes. It uses one for each course and each edition, though that count isn't proved. Running out of memory isn't covered, and nor is how long it takes. It still audits each answer as it runs, and that audit is proved to pass.
 
 **Only tested.**
 - That it moves the fewest reservations. This is compared with brute force on small desks, and with a slow model on larger ones.
-- Which of a course's holders moves, which of an edition's copies goes out, and who's named if several students have collected unacceptable copies. These are checked on randomly drawn desks.
+- Which of a course's holders moves, and which of an edition's copies goes out. These are checked on randomly drawn desks.
+- That the others get the very same copies as they would if the stranded students and their copies had never been on file.
 - That the same input gives the same answer.
 - Which `BadRecord` a refused record gets, and the wording of every message.
 - All of the command: reading the files, the warnings, printing the report and the exit codes.
 - Speed. 50,000 students take about a second or less, if each course accepts a few editions. A million, in courses that overlap at random, take about a minute and 750 MB. The time also grows with the editions that a course accepts: 50,000 students in one course took 3 seconds with 2,000 editions, and over a minute with 50,000.
+- Speed when students are stranded. 50,000 students, of whom about 10,000 hold unacceptable copies after 500 courses changed their lists, take about half a second, and up to 3 seconds if no copy is free. The time grows with those holders times the promised copies: 400,000 students who all had to exchange editions took 47 seconds.
