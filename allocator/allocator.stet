@@ -4,6 +4,7 @@
 pub module
 
 import ./audit
+import ./counter
 import ./desk
 import ./network
 import ./planner
@@ -14,6 +15,8 @@ pub type Desk = desk.Desk
 pub type Reservation = desk.Reservation
 pub type Status = desk.Status
 pub type BadRecord = desk.BadRecord
+pub type Counter = counter.Counter
+pub type BadEvent = counter.BadEvent
 
 // Each of these is in request order.
 pub data Allocation {

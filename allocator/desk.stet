@@ -112,6 +112,23 @@ pub fn Desk.add_reservation(edit self, student: Str, barcode: Str, status: Statu
   @holders[barcode] = student
 }
 
+internal fn Desk.set_status(edit self, student: Str, status: Status) {
+  proved require @reservations.has(student)
+
+  @reservations[student].status = status
+}
+
+// Ends a student's request and any reservation. This takes constant time because it disturbs the
+// order of the requests, which `reorder_requests` has to restore.
+internal fn Desk.swap_remove_student(edit self, student: Str) {
+  @requests.swap_remove(student)
+  if @reservations.swap_remove(student) is some(held) { @holders.swap_remove(held.barcode) }
+}
+
+internal fn Desk.reorder_requests(edit self, students: [Text]) {
+  @requests = Map.of(students, student => (student, @requests[student]))
+}
+
 // Returns the records as they'd be if these students, and the copies that they hold, weren't on
 // file.
 internal fn Desk.without(self, students: [Text]) -> Desk {
@@ -149,6 +166,9 @@ pub fn Desk.can_use(self, student: Str, barcode: Str) -> Bool {
 pub fn Desk.has_collected(self, student: Str) -> Bool {
   @reservations.get(student) is some(reservation) and reservation.status is :collected
 }
+
+// Returns the student who has reserved or collected this copy.
+internal fn Desk.holder(self, barcode: Str) -> Text? { @holders.get(barcode) }
 
 spec fn Desk.is_promised(self, barcode: Str, student: Str) -> Bool {
   @reservations.get(student) is some(reservation) and reservation.barcode == barcode
