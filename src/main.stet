@@ -1,4 +1,4 @@
-// allocate COPIES COURSES REQUESTS RESERVATIONS
+// allocate COPIES COURSES REQUESTS RESERVATIONS [--events FILE]
 //
 // Reads the desk's CSV files, and prints the assignments, the moves, who's still waiting and who's
 // stranded.
@@ -6,8 +6,9 @@ import allocator { Desk }
 import cli
 import io
 import system
+import ./events
 import ./report
-import ./sheets { Sheet }
+import ./sheets { BadLine, Layout, Sheet }
 import ./spellings
 
 // Matches students to textbook copies, and moves uncollected reservations to serve as many as
@@ -17,29 +18,40 @@ data Options {
   courses: cli.File,       // columns: course, edition (a row for each edition that it accepts)
   requests: cli.File,      // columns: student, course (earliest request first)
   reservations: cli.File,  // columns: student, barcode, status (reserved or collected)
+  events: cli.File?,       // apply these first. Columns: event, student, barcode, course
 }
 
 Options is cli.Cli {
-  copies as "COPIES", courses as "COURSES", requests as "REQUESTS", reservations as "RESERVATIONS"
+  copies as "COPIES",
+  courses as "COURSES",
+  requests as "REQUESTS",
+  reservations as "RESERVATIONS",
+  events as "--events FILE"
 }
 
 // The ways that a run can fail. Each one holds the message for the user.
 type Failure = stranded(Text) | bad_input(Text) | write_failed(Text)
 
-fn load_file(edit desk: Desk, sheet: Sheet, file: cli.File) {
+fn read_input<T: Owned>(file: cli.File, parse: fn(Str) -> T fails BadLine) -> T {
   path = file.path()
   text = io.read_text(path) catch e { fail Failure.bad_input(e.unquoted()) }
-  sheets.load(edit desk, sheet, text) catch e {
-    fail Failure.bad_input("{path}:{e.line}: {e.problem}")
-  }
+  parse(text) catch e { fail Failure.bad_input("{path}:{e.line}: {e.problem}") }
+}
+
+fn load_file(edit desk: Desk, sheet: Sheet, file: cli.File) -> ignorable Layout {
+  read_input(file, text => sheets.load(edit desk, sheet, text))
 }
 
 fn run(options: Options) {
   var desk = Desk.new()
   load_file(edit desk, :copies, options.copies)
   load_file(edit desk, :courses, options.courses)
-  load_file(edit desk, :requests, options.requests)
+  requests = load_file(edit desk, :requests, options.requests)
   load_file(edit desk, :reservations, options.reservations)
+  if options.events is some(file) {
+    desk = read_input(file, text => events.apply(desk, text, requests))
+  }
+
   for names in spellings.look_alikes(desk) {
     quoted = names.map(name => "\"{name}\"").join(", ")
     print_message("warning: these look alike, but count as different editions: {quoted}")
@@ -66,7 +78,7 @@ fn report_error(exit_code: u8, message: Str) -> u8 {
 }
 
 fn main() -> u8 {
-  options = cli.read<Options>("allocate") catch e { return cli.report(e) }
+  options = cli.read<Options>("allocate", reject_repeats: true) catch e { return cli.report(e) }
   run(options) catch failure {
     return match failure {
       :stranded(message) => report_error(1, message)

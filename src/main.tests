@@ -305,3 +305,57 @@ test "a reader that goes away ends the tool with 141" with scenarios {
     expect process.wait_for_exit(1m) == 141
   })
 }
+
+// Runs a test's commands on Monday's records, which have extra columns.
+fn with_monday(scene: fn()) {
+  with_demo(() => {
+    write_file("copies.csv", "barcode,edition,shelf\nC1,calc-7e,A\nC2,calc-8e,A\nB1,bio-3e,B\n")
+    write_file(
+      "courses.csv",
+      "course,edition\nMATH110,calc-7e\nMATH110,calc-8e\nMATH090,calc-7e\nBIO100,bio-3e\n",
+    )
+    write_file(
+      "requests.csv",
+      "email,student,course\nann@example.edu,ann,MATH110\nbo@example.edu,bo,BIO100\n"
+        + ",cy,MATH090\ndi@example.edu,di,BIO100\n",
+    )
+    write_file("reservations.csv", "student,barcode,status\nbo,B1,collected\nann,C1,reserved\n")
+    scene()
+  })
+}
+
+test "the report describes the desk after its events" with scenarios {
+  stdout = """
+    Assignments: 2
+      ann  C1  calc-7e  collected
+      di   B1  bio-3e   new
+
+    Moves: 0
+
+    Waiting: 2
+      cy  MATH090
+      bo  BIO100
+
+    """
+  with_monday(() => {
+    rows = "collect,ann,C1,\nreturn,,B1,\nrequest,bo,,BIO100\n"
+    write_file("events.csv", "event,student,barcode,course\n{rows}")
+    expect run_command("{all_files} --events events.csv") == CommandResult { stdout }
+  })
+}
+
+test "a refused event is bad input, and nothing is reported" with scenarios {
+  with_monday(() => {
+    write_file("events.csv", "event,student,barcode,course\ncollect,ann,C1,\ncancel,ann,,\n")
+    stderr = "allocate: events.csv:3: ann has already collected copy C1\n"
+    expect run_command("{all_files} --events events.csv") == CommandResult { exit_code: 2, stderr }
+  })
+}
+
+test "a second file of events is refused, and doesn't hide the first" with scenarios {
+  with_monday(() => {
+    for name in ["a.csv", "b.csv"] { write_file(name, "event,student,barcode,course\n") }
+    result = run_command("{all_files} --events a.csv --events b.csv")
+    expect result.exit_code == 2 and result.stdout == "" and result.stderr.contains("--events")
+  })
+}

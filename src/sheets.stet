@@ -1,58 +1,93 @@
 // Reads the desk's four CSV files. Columns are found by name, and any others are ignored.
-import allocator { BadRecord, Desk, Status }
+import allocator { Desk, Status }
 import csv
 import unicode
 
 pub type Sheet = copies | courses | requests | reservations
 pub data BadLine { line: Int, problem: Text }
 
-data BadStatus {}
+pub data BadRow { problem: Text }
 
-BadStatus is Shown {
-  fn text(self) -> Text {
-    "status must be one of the allowed values (reserved, collected)"
-  }
+pub BadRow is Shown {
+  fn text(self) -> Text { @problem }
 }
+
+table Sheet.columns(self) -> List<Text> {
+  :copies       => ["barcode", "edition"]
+  :courses      => ["course", "edition"]
+  :requests     => ["student", "course"]
+  :reservations => ["student", "barcode", "status"]
+}
+
+// The columns that a file needs, its header as it's written, and where each column is in that.
+pub type Layout { columns: List<Text>, header: List<Text>, positions: List<Int> }
 
 // Adds a file's rows to the desk. A sheet may refer to those that come before it in `Sheet`.
-pub fn load(edit desk: Desk, sheet: Sheet, text: Str) fails BadLine {
-  match sheet {
-    :copies => each_row(text, ["barcode", "edition"], row => desk.add_copy(row[0], row[1]))
-    :courses => each_row(text, ["course", "edition"], row => desk.accept_edition(row[0], row[1]))
-    :requests => each_row(text, ["student", "course"], row => desk.add_request(row[0], row[1]))
-    :reservations => each_row(text, ["student", "barcode", "status"], row => {
-      status = Status.from_name(row[2]) else fail BadStatus {}
-      desk.add_reservation(row[0], row[1], status)
-    })
-  }
+pub fn load(edit desk: Desk, sheet: Sheet, text: Str) -> ignorable Layout fails BadLine {
+  columns = sheet.columns()
+  each_row(text, columns, values => {
+    for at, column in columns { _ = filled(values[at], column) }
+    match sheet {
+      :copies => desk.add_copy(values[0], values[1])
+      :courses => desk.accept_edition(values[0], values[1])
+      :requests => desk.add_request(values[0], values[1])
+      :reservations => {
+        status = Status.from_name(values[2]) else fail BadRow {
+          problem: "status must be one of the allowed values (reserved, collected)",
+        }
+
+        desk.add_reservation(values[0], values[1], status)
+      }
+    }
+  })
 }
 
-// Passes on each row's values in the order of `columns`. None of them is blank.
-fn each_row(text: Str, columns: [Str], add: fn([Str]) fails BadRecord | BadStatus) fails BadLine {
+// Passes on each row's values in the order of `columns`, and gives a failure that row's line.
+pub fn each_row<E: Shown>(text: Str, columns: [Text], add: fn([Str]) fails E) -> Layout
+    fails BadLine {
   strict = csv.repair(text, ',', csv.Leniency { trim_around_quotes: true })
 
   // A `named_reader` would refuse an empty row of another width, and extra columns with one name.
   var reader = csv.reader(strict, ',')
   if not next_filled_row(edit reader) { fail missing_column(columns[0], 1) }
-  width = reader.row.size
-  positions = columns.map(column => find_column(reader.row, column, reader.line))
+  header = reader.row
+  positions = columns.map(column => find_column(header, column, reader.line))
   while next_filled_row(edit reader) {
     if is_header(reader.row, columns) {
       fail BadLine { line: reader.line, problem: "this row repeats the header" }
     }
 
     // A stray or missing comma would put a value in the wrong column.
-    if reader.row.size != width {
+    if reader.row.size != header.size {
       fail bad_syntax(csv.ParseError { line: reader.line, kind: :wrong_cell_count })
     }
 
     values = positions.map(at => unpadded(reader.row[at]))
-    if values.find_where(value => value.is_empty()) is some(at) {
-      fail BadLine { line: reader.line, problem: "{columns[at]} can't be blank" }
-    }
-
     add(values) catch e { fail BadLine { line: reader.line, problem: "{e}" } }
   }
+
+  Layout { columns, header, positions }
+}
+
+pub fn filled(value: Str, column: Str) -> Str fails BadRow {
+  if value.is_empty() { fail BadRow { problem: "{column} can't be blank" } }
+  value
+}
+
+// Returns a row with these values in the needed columns, and blanks in the others. It fails if
+// `each_row` would refuse that row.
+pub fn Layout.row(self, values: [Str]) -> List<Text> fails BadRow {
+  var cells = List<Text>.filled(@header.size, "")
+  for column, at in @positions { cells[at] = values[column] }
+  if is_header(cells, @columns) {
+    fail BadRow { problem: "the row for {values[0]} would look like a header" }
+  }
+
+  if looks_like_several_rows(cells) {
+    fail BadRow { problem: "the row for {values[0]} would look like several rows" }
+  }
+
+  cells
 }
 
 // Moves to the next row that has anything in it. Returns false if there's none.
@@ -77,7 +112,7 @@ fn looks_like_several_rows(row: [Text]) -> Bool {
 }
 
 // Joined exports may order their columns differently, so a name counts in any cell.
-fn is_header(row: [Text], columns: [Str]) -> Bool {
+fn is_header(row: [Text], columns: [Text]) -> Bool {
   columns.all(column => row.any(cell => unpadded(cell) == column))
 }
 
