@@ -69,6 +69,21 @@ pub fn allocate(records: Desk) -> Allocation {
   Allocation { ..allocation, stranded }
 }
 
+// Returns the records as they stand after an allocation, with the reservations in request order.
+// It can only fail if the allocation was made for other records.
+pub fn records_after(records: Desk, allocation: Allocation) -> Desk fails BadRecord {
+  var after = records.without_reservations()
+  for student, _ in records.requests {
+    if allocation.assignments.get(student) is some(barcode) and not records.has_collected(student) {
+      after.add_reservation(student, barcode, :reserved)
+    } else if records.reservations.get(student) is some(held) {
+      after.add_reservation(student, held.barcode, held.status)
+    }
+  }
+
+  after
+}
+
 // Returns none if someone would have to be stranded.
 fn allocate_to_all(records: Desk) -> Allocation? {
   claim (result is none) == rules.has_no_answer(records)

@@ -86,3 +86,29 @@ test "if two promises need one copy, the later request is stranded" {
   expect allocation.stranded == ["ann"]
   expect allocation.assignments.into_list() == [("bo", "good")]
 }
+
+fn describe_reservations(records: Desk) -> List<Text> {
+  records.reservations.map((student, held) => "{student} {held.barcode} {held.status.name}")
+}
+
+test "after an allocation, moved and new copies are reserved, and those waiting keep their place" {
+  var records = chain_desk(:reserved)
+  records.add_request("di", "third")
+  after = records_after(records, allocate(records))
+  expect describe_reservations(after) == ["ann c8 reserved", "bo c9 reserved", "cy c7 reserved"]
+  expect after.requests.keys() == ["ann", "bo", "cy", "di"]
+}
+
+test "a stranded student's reservation stays as it was, in request order" {
+  (status, expected) = each(
+    (Status.collected, "bo old2 collected, ann good reserved"),
+    (Status.reserved, "bo good reserved, ann old1 reserved"),
+  )
+  records = misfit_desk(status)
+  expect describe_reservations(records_after(records, allocate(records))).join(", ") == expected
+}
+
+test "an allocation that's out of date can't give away a copy that's been collected since" {
+  outdated = allocate(chain_desk(:reserved))
+  expect records_after(chain_desk(:collected), outdated) fails :already_promised("c8", "ann")
+}

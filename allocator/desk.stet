@@ -129,6 +129,10 @@ internal fn Desk.reorder_requests(edit self, students: [Text]) {
   @requests = Map.of(students, student => (student, @requests[student]))
 }
 
+internal fn Desk.without_reservations(self) -> Desk {
+  Desk { ..self, reservations: Map(), holders: Map() }
+}
+
 // Returns the records as they'd be if these students, and the copies that they hold, weren't on
 // file.
 internal fn Desk.without(self, students: [Text]) -> Desk {

@@ -309,6 +309,19 @@ test "an edition's free copies go out in the order that they're listed" (seed: u
   }
 }
 
+test "the records after an allocation give everyone the same answer, with no moves" (seed: u64) {
+  var rng = random.new(seed)
+  for (scale, kinds) in [(8, 6), (30, 8), (30, 30)] {
+    for _ in 0..5 {
+      for world in [random_world(edit rng, scale, kinds), changed_world(edit rng, scale, kinds)] {
+        today = allocator.allocate(world.desk())
+        tomorrow = allocator.allocate(allocator.records_after(world.desk(), today))
+        expect tomorrow == allocator.Allocation { ..today, moves: Map() }
+      }
+    }
+  }
+}
+
 test "the random desks include stranded students, waiting students and several moves" {
   var rng = random.new(1)
   allocations = List.filled_by(300, _ => allocator.allocate(random_world(edit rng, 40, 40).desk()))
