@@ -5,7 +5,7 @@ import ./sheets { BadLine, BadRow, Layout, filled }
 // Returns the records after the file's events. `requests` is the layout of the requests' file.
 pub fn apply(take desk: Desk, text: Str, requests: Layout) -> Desk fails BadLine {
   var counter = Counter.new(desk)
-  _ = sheets.each_row(text, ["event", "student", "barcode", "course"], values => {
+  _ = sheets.each_row(text, ["event", "student", "barcode", "course"], (values, _) => {
     (student, barcode, course) = (values[1], values[2], values[3])
     named: Str? = if student.is_empty() { none } else { student }
     match filled(values[0], "event") {

@@ -1,7 +1,9 @@
-// Reads the desk's four CSV files. Columns are found by name, and any others are ignored.
+// Reads and writes the desk's CSV files. Columns are found by name, and any others are only kept.
 import allocator { Desk, Status }
 import csv
 import unicode
+
+const byte_order_mark = "\u{feff}"
 
 pub type Sheet = copies | courses | requests | reservations
 pub data BadLine { line: Int, problem: Text }
@@ -25,7 +27,7 @@ pub type Layout { columns: List<Text>, header: List<Text>, positions: List<Int> 
 // Adds a file's rows to the desk. A sheet may refer to those that come before it in `Sheet`.
 pub fn load(edit desk: Desk, sheet: Sheet, text: Str) -> ignorable Layout fails BadLine {
   columns = sheet.columns()
-  each_row(text, columns, values => {
+  each_row(text, columns, (values, _) => {
     for at, column in columns { _ = filled(values[at], column) }
     match sheet {
       :copies => desk.add_copy(values[0], values[1])
@@ -42,8 +44,28 @@ pub fn load(edit desk: Desk, sheet: Sheet, text: Str) -> ignorable Layout fails 
   })
 }
 
-// Passes on each row's values in the order of `columns`, and gives a failure that row's line.
-pub fn each_row<E: Shown>(text: Str, columns: [Text], add: fn([Str]) fails E) -> Layout
+// Returns the requests' or the reservations' file again, with these rows of values. A student keeps
+// the extra cells that they have in `original`, unless they've `joined` the line since.
+pub fn rewrite(sheet: Sheet, original: Str, rows: [List<Text>], joined: Set<Text>) -> Text {
+  var earlier = Map<Text, List<Text>>()
+  layout = each_row(original, sheet.columns(), (values, cells) => {
+    if not joined.has(values[0]) { earlier[values[0]] = cells }
+  }) catch _ {
+    panic("the file has already been loaded")
+  }
+
+  var text: Text = if original.starts_with(byte_order_mark) { byte_order_mark } else { "" }
+  csv.add_exact_row(edit text, layout.header, ',', :lf)
+  for values in rows {
+    csv.add_exact_row(edit text, layout.row(values, earlier.get(values[0])), ',', :lf)
+  }
+
+  text
+}
+
+// Passes on each row's values in the order of `columns`, and then all of its cells as they're
+// written. A failure gets that row's line.
+pub fn each_row<E: Shown>(text: Str, columns: [Text], add: fn([Str], [Text]) fails E) -> Layout
     fails BadLine {
   strict = csv.repair(text, ',', csv.Leniency { trim_around_quotes: true })
 
@@ -63,7 +85,7 @@ pub fn each_row<E: Shown>(text: Str, columns: [Text], add: fn([Str]) fails E) ->
     }
 
     values = positions.map(at => unpadded(reader.row[at]))
-    add(values) catch e { fail BadLine { line: reader.line, problem: "{e}" } }
+    add(values, reader.row) catch e { fail BadLine { line: reader.line, problem: "{e}" } }
   }
 
   Layout { columns, header, positions }
@@ -74,10 +96,10 @@ pub fn filled(value: Str, column: Str) -> Str fails BadRow {
   value
 }
 
-// Returns a row with these values in the needed columns, and blanks in the others. It fails if
-// `each_row` would refuse that row.
-pub fn Layout.row(self, values: [Str]) -> List<Text> fails BadRow {
-  var cells = List<Text>.filled(@header.size, "")
+// Returns a row with these values in the needed columns. The others are as in `earlier`, or blank.
+// It fails if `each_row` would refuse that row.
+pub fn Layout.row(self, values: [Text], earlier: List<Text>? = none) -> List<Text> fails BadRow {
+  var cells = earlier else List<Text>.filled(@header.size, "")
   for column, at in @positions { cells[at] = values[column] }
   if is_header(cells, @columns) {
     fail BadRow { problem: "the row for {values[0]} would look like a header" }

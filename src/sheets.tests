@@ -245,3 +245,86 @@ test "a row with only some of the column names is data" {
     == "accepted"
   expect complaint(:requests, "student,course,note\nstudent,math,student\n") == "accepted"
 }
+
+test "a rewritten file keeps its columns, and a student's extra cells unless they've asked again" {
+  original =
+    "note,barcode, student ,status,note\n a ,c1, ann ,reserved,\"b,c\"\n\nd,c2,bo,collected,e\n"
+  rows: Rows = [["cy", "c1", "reserved"], ["ann", "c3", "collected"], ["bo", "c2", "reserved"]]
+  expect rewrite(:reservations, original, rows, Set.of(["bo"])).lines() == [
+    "note,barcode, student ,status,note",
+    ",c1,cy,reserved,",
+    " a ,c3,ann,collected,\"b,c\"",
+    ",c2,bo,reserved,",
+  ]
+}
+
+test "a rewritten file keeps its byte-order mark, and its header even if it has no rows" {
+  expect rewrite(:requests, "\u{feff}course,student\r\nmath,ann\r\n", [], Set())
+    == "\u{feff}course,student\n"
+}
+
+test "a row that wouldn't load isn't written" {
+  original = "student,barcode,status,note\nstudent,c1,reserved,status\n"
+  expect rewrite(
+    :reservations,
+    original,
+    [["student", "barcode", "reserved"]],
+    Set(),
+  ) fails BadRow { problem: "the row for student would look like a header" }
+  expect rewrite(:reservations, original, [["a,b,c,d\ne", "c1", "reserved"]], Set()) fails BadRow {
+    problem: "the row for a,b,c,d\ne would look like several rows",
+  }
+}
+
+// Pieces of cells that mean something to a CSV reader, or to this one.
+const awkward: List<Text> = [
+  "a",
+  ",",
+  "\"",
+  " ",
+  "\t",
+  "\n",
+  "\r",
+  "\r\n",
+  "\\",
+  "\u{0}",
+  "\u{feff}",
+  "student",
+  "course",
+]
+
+fn draw_awkward(edit rng: random.Rng) -> Text {
+  List.filled_by(rng.between(1, 4), _ => awkward[rng.below(awkward.size)]).join("")
+}
+
+// Quotes every cell, which is the plainest way to write any row.
+fn quoted_row(cells: [Text]) -> Text {
+  cells.map(cell => "\"" + cell.replace("\"", "\"\"") + "\"").join(",") + "\n"
+}
+
+fn read_requests(text: Str) -> Rows {
+  var rows = Rows()
+  layout = each_row(text, ["student", "course"], (_, cells) => rows.push(cells))
+  [layout.header] + rows
+}
+
+test "whatever its cells hold, a rewritten row reads back, or else no file could hold it" (
+  seed: u64,
+) {
+  var rng = random.new(seed)
+  for _ in 0..100 {
+    header: List<Text> = [draw_awkward(edit rng), "course", "student"]
+    (note, student) = (draw_awkward(edit rng), "{unpadded(draw_awkward(edit rng))}")
+    original = quoted_row(header) + quoted_row([note, "math", student])
+    _ = read_requests(original) catch _ { continue }
+    course = "{unpadded(draw_awkward(edit rng))}"
+    row: List<Text> = [note, course, student]
+    if student.is_empty() or course.is_empty() { continue }
+    text = rewrite(:requests, original, [[student, course]], Set()) catch _ {
+      expect read_requests(quoted_row(header) + quoted_row(row)) fails BadLine { .. }
+      continue
+    }
+
+    expect read_requests(text) == [header, row]
+  }
+}
