@@ -2,9 +2,10 @@
 import allocator { Counter, Desk }
 import ./sheets { BadLine, BadRow, Layout, filled }
 
-// Returns the records after the file's events. `requests` is the layout of the requests' file.
-pub fn apply(take desk: Desk, text: Str, requests: Layout) -> Desk fails BadLine {
-  var counter = Counter.new(desk)
+// Applies the file's events, and returns the students who joined the line. `requests` is the layout
+// of the requests' file.
+pub fn apply(edit desk: Desk, text: Str, requests: Layout) -> Set<Text> fails BadLine {
+  var counter = Counter.new(desk), joined = Set<Text>()
   _ = sheets.each_row(text, ["event", "student", "barcode", "course"], (values, _) => {
     (student, barcode, course) = (values[1], values[2], values[3])
     named: Str? = if student.is_empty() { none } else { student }
@@ -12,6 +13,7 @@ pub fn apply(take desk: Desk, text: Str, requests: Layout) -> Desk fails BadLine
       "request" => {
         _ = requests.row([filled(student, "student"), filled(course, "course")])
         counter.request(student, course)
+        joined.add(student)
       }
       "collect" => counter.collect(filled(student, "student"), filled(barcode, "barcode"))
       "return" => counter.return_copy(filled(barcode, "barcode"), named)
@@ -24,5 +26,6 @@ pub fn apply(take desk: Desk, text: Str, requests: Layout) -> Desk fails BadLine
     }
   })
 
-  counter.desk()
+  desk = counter.desk()
+  joined
 }

@@ -1,13 +1,14 @@
-// allocate COPIES COURSES REQUESTS RESERVATIONS [--events FILE]
+// allocate COPIES COURSES REQUESTS RESERVATIONS [--events FILE] [--save FOLDER]
 //
 // Reads the desk's CSV files, and prints the assignments, the moves, who's still waiting and who's
-// stranded.
+// stranded. It can apply the counter's events first, and save tomorrow's files afterward.
 import allocator { Desk }
 import cli
 import io
 import system
 import ./events
 import ./report
+import ./saving
 import ./sheets { BadLine, Layout, Sheet }
 import ./spellings
 
@@ -19,6 +20,7 @@ data Options {
   requests: cli.File,      // columns: student, course (earliest request first)
   reservations: cli.File,  // columns: student, barcode, status (reserved or collected)
   events: cli.File?,       // apply these first. Columns: event, student, barcode, course
+  save: cli.File?,         // create this folder, with tomorrow's four files
 }
 
 Options is cli.Cli {
@@ -26,7 +28,8 @@ Options is cli.Cli {
   courses as "COURSES",
   requests as "REQUESTS",
   reservations as "RESERVATIONS",
-  events as "--events FILE"
+  events as "--events FILE",
+  save as "--save FOLDER"
 }
 
 // The ways that a run can fail. Each one holds the message for the user.
@@ -38,18 +41,23 @@ fn read_input<T: Owned>(file: cli.File, parse: fn(Str) -> T fails BadLine) -> T 
   parse(text) catch e { fail Failure.bad_input("{path}:{e.line}: {e.problem}") }
 }
 
-fn load_file(edit desk: Desk, sheet: Sheet, file: cli.File) -> ignorable Layout {
-  read_input(file, text => sheets.load(edit desk, sheet, text))
+fn load_file(edit desk: Desk, sheet: Sheet, file: cli.File) -> (Text, Layout) {
+  read_input(file, text => ("{text}", sheets.load(edit desk, sheet, text)))
 }
 
 fn run(options: Options) {
+  if options.save is some(folder) and saving.is_taken(folder.path()) {
+    fail Failure.bad_input("{folder.text()}: something already has that name")
+  }
+
   var desk = Desk.new()
-  load_file(edit desk, :copies, options.copies)
-  load_file(edit desk, :courses, options.courses)
-  requests = load_file(edit desk, :requests, options.requests)
-  load_file(edit desk, :reservations, options.reservations)
-  if options.events is some(file) {
-    desk = read_input(file, text => events.apply(desk, text, requests))
+  (copies, _) = load_file(edit desk, :copies, options.copies)
+  (courses, _) = load_file(edit desk, :courses, options.courses)
+  (requests, request_layout) = load_file(edit desk, :requests, options.requests)
+  (reservations, _) = load_file(edit desk, :reservations, options.reservations)
+  joined = match options.events {
+    some(file) => read_input(file, text => events.apply(edit desk, text, request_layout))
+    none => Set<Text>()
   }
 
   for names in spellings.look_alikes(desk) {
@@ -60,6 +68,18 @@ fn run(options: Options) {
   allocation = allocator.allocate(desk)
   io.with_stdout(printer => printer(report.render(desk, allocation))) catch e {
     fail Failure.write_failed("the output is incomplete: {e.text()}")
+  }
+
+  // This comes after the report, so that no move is recorded unseen.
+  if options.save is some(folder) {
+    today = saving.Files { copies, courses, requests, reservations }
+    after = allocator.records_after(desk, allocation) catch _ {
+      panic("it's this desk's allocation")
+    }
+
+    saving.save(folder.path(), today.updated(after, joined)) catch e {
+      fail Failure.write_failed("{folder.text()} couldn't be saved: {e}")
+    }
   }
 
   stranded = allocation.stranded.size

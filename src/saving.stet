@@ -1,0 +1,44 @@
+// Saves tomorrow's four files in a new folder.
+import allocator { Desk }
+import file_trees
+import io
+import system
+import ./sheets { BadRow }
+
+// The text of each file.
+pub data Files { copies: Text, courses: Text, requests: Text, reservations: Text }
+
+// Returns these files with the desk's requests and reservations. The students who `joined` the line
+// since the files were read get new rows.
+pub fn Files.updated(self, desk: Desk, joined: Set<Text>) -> Files fails BadRow {
+  requests: List<List<Text>> = desk.requests.map((student, course) => [student, course])
+  reservations: List<List<Text>> =
+    desk.reservations.map((student, held) => [student, held.barcode, "{held.status.name}"])
+  Files {
+    ..self,
+    requests: sheets.rewrite(:requests, @requests, requests, joined),
+    reservations: sheets.rewrite(:reservations, @reservations, reservations, joined),
+  }
+}
+
+fn Files.by_name(self) -> List<(Str, Str)> {
+  [
+    ("copies.csv", @copies),
+    ("courses.csv", @courses),
+    ("requests.csv", @requests),
+    ("reservations.csv", @reservations),
+  ]
+}
+
+// If the name can't be looked up, that's left for `save` to report. It never replaces anything.
+pub fn is_taken(folder: Path) -> Bool {
+  io.exists(folder) catch _ { false }
+}
+
+// The folder appears whole or not at all.
+pub fn save(folder: Path, files: Files) {
+  options = system.TreeOptions { max_total_bytes: Size.largest(), mode: 0o666 }
+  file_trees.save_tree_with(folder, options, tree => {
+    for (name, text) in files.by_name() { tree.add_file(name, add => add(text)) }
+  })
+}
