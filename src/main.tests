@@ -1,4 +1,5 @@
 // These tests run the real main on a simulated machine.
+import tasks
 import server/scenarios { CommandResult, read_file, run_command, start_command, write_file }
 
 const all_files = "copies.csv courses.csv requests.csv reservations.csv"
@@ -477,5 +478,72 @@ test "nothing is saved after a refused event" with scenarios {
     write_file("events.csv", "event,student,barcode,course\ncancel,eve,,\n")
     expect run_command("{all_files} --events events.csv --save tue").exit_code == 2
     expect run_command("{all_files} --save tue").exit_code == 0
+  })
+}
+
+fn saved_files(folder: Str) -> List<Text?> { files_in(folder).words().map(path => read_file(path)) }
+
+test "a save that fails or is killed never leaves four files, unless it had finished"
+    with scenarios {
+  with_monday(() => {
+    report = run_command("{all_files} --save whole").stdout
+    result = simulate(() => run_command("{all_files} --save tue"))
+    if saved_files("tue").all(file => file is not none) {
+      expect saved_files("tue") == saved_files("whole")
+      expect result.stdout == report and result.exit_code is not 2 | 3
+    } else {
+      expect result.exit_code != 0
+      expect run_command("{all_files} --save tue") == CommandResult { stdout: report }
+      expect saved_files("tue") == saved_files("whole")
+    }
+  })
+}
+
+test "a save into a missing folder fails with 3, after the report, even if someone is stranded"
+    with scenarios {
+  reservations = each("", "ann,B1,collected\n")
+  with_monday(() => {
+    write_file("reservations.csv", "student,barcode,status\n{reservations}")
+    stdout = run_command(all_files).stdout
+    stderr = "allocate: week/tue couldn't be saved: no such file or folder\n"
+    expect run_command("{all_files} --save week/tue")
+      == CommandResult { exit_code: 3, stdout, stderr }
+  })
+}
+
+test "records that wouldn't load aren't saved" with scenarios {
+  with_monday(() => {
+    write_file("requests.csv", "course,student\nBIO100,\"a,b,c\nd\"\n")
+    write_file("reservations.csv", "student,barcode,status\n")
+    result = run_command("{all_files} --save tue")
+    expect result.exit_code == 3 and result.stderr.contains("would look like several rows")
+    expect saved_files("tue").all(file => file is none)
+  })
+}
+
+test "nothing is saved if the report's reader goes away" with scenarios {
+  with_monday(() => {
+    process = start_command("{all_files} --save tue")
+    process.close_output()
+    expect process.wait_for_exit(1m) == 141
+    expect saved_files("tue").all(file => file is none)
+  })
+}
+
+test "of two runs that save under one name at once, just one succeeds" with scenarios {
+  with_monday(() => {
+    write_file("events.csv", "event,student,barcode,course\ncancel,ann,,\n")
+    commands: List<Text> = [all_files, "{all_files} --events events.csv"]
+    for at, command in commands {
+      expect run_command("{command} --save alone{at}").exit_code == 0
+    }
+
+    codes = simulate(only: [], () => {
+      tasks.map(commands, command => run_command("{command} --save tue").exit_code)
+    })
+
+    winner = codes.find(0) else panic("neither run saved")
+    expect codes[1 - winner] is 2 | 3
+    expect saved_files("tue") == saved_files("alone{winner}")
   })
 }

@@ -1,5 +1,6 @@
 // Saves tomorrow's four files in a new folder.
 import allocator { Desk }
+import error
 import file_trees
 import io
 import system
@@ -40,5 +41,25 @@ pub fn save(folder: Path, files: Files) {
   options = system.TreeOptions { max_total_bytes: Size.largest(), mode: 0o666 }
   file_trees.save_tree_with(folder, options, tree => {
     for (name, text) in files.by_name() { tree.add_file(name, add => add(text)) }
-  })
+  }) catch e {
+    if e.had_no_effect() { fail e }
+
+    // If only the last sync failed, the folder is there, though a power cut could still lose it.
+    withdraw(folder, files) catch stuck {
+      fail error.other("the disk failed, and what's there may have to be removed: {stuck}")
+    }
+
+    fail error.other("the disk failed")
+  }
+}
+
+// Removes what a failed save left. A folder without these very files is someone else's.
+fn withdraw(folder: Path, files: Files) {
+  for (name, text) in files.by_name() {
+    found = io.read("{folder}/{name}") catch io.Error { reason: :missing, .. } { return }
+    if found != text.bytes { return }
+  }
+
+  for (name, _) in files.by_name() { io.remove("{folder}/{name}") }
+  _ = io.remove_folder_if_empty(folder)
 }
