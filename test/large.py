@@ -5,30 +5,43 @@ An optional argument sets the number of students.
 """
 import os
 import random
+import re
 import subprocess
 import sys
 import time
 
 STUDENTS = int(sys.argv[1]) if len(sys.argv) > 1 else 50_000
+NAMES = ["copies.csv", "courses.csv", "requests.csv", "reservations.csv"]
 
 
-def execute(shape, copies, courses, requests, reservations):
-    """Returns what the program does with these records."""
+def write_csv(name, header, rows):
+    with open(name, "w") as file:
+        file.write("\n".join([header] + [",".join(row) for row in rows]) + "\n")
+
+
+def launch(shape, arguments):
+    start = time.monotonic()
+    result = subprocess.run([os.environ["PROGRAM"], *arguments], capture_output=True, text=True)
+    print(f"{shape}: {time.monotonic() - start:.2f} s")
+    return result
+
+
+def write_records(copies, courses, requests, reservations):
     files = {
         "barcode,edition": copies.items(),
         "course,edition": [(name, edition) for name in courses for edition in courses[name]],
         "student,course": requests.items(),
         "student,barcode,status": [(student, *held) for student, held in reservations.items()],
     }
-    names = ["copies.csv", "courses.csv", "requests.csv", "reservations.csv"]
-    for name, (header, rows) in zip(names, files.items()):
-        with open(name, "w") as file:
-            file.write("\n".join([header] + [",".join(row) for row in rows]) + "\n")
+    for name, (header, rows) in zip(NAMES, files.items()):
+        write_csv(name, header, rows)
 
-    command = [os.environ["PROGRAM"], *names]
-    start = time.monotonic()
-    result = subprocess.run(command, capture_output=True, text=True)
-    print(f"{shape}: {time.monotonic() - start:.2f} s")
+
+def execute(shape, copies, courses, requests, reservations):
+    """Returns what the program does with these records."""
+    write_records(copies, courses, requests, reservations)
+    result = launch(shape, NAMES)
+    command = [os.environ["PROGRAM"], *NAMES]
     assert result.stdout == subprocess.run(command, capture_output=True, text=True).stdout, "a second run differs"
     return result
 
@@ -127,14 +140,18 @@ def tangled_campus():
     assert len(reservations) < served < STUDENTS and moved > 0
 
 
-def changed_campus():
+def draw_changed_campus(rng):
     """Most copies are promised, and then a quarter of the courses change their lists."""
-    rng = random.Random(2)
     copies, courses, requests, reservations = draw_campus(rng, 1)
     editions = sorted(set(copies.values()))
     for course in rng.sample(list(courses), len(courses) // 4):
         courses[course] = rng.sample(editions, rng.randint(1, 5))
 
+    return copies, courses, requests, reservations
+
+
+def changed_campus():
+    copies, courses, requests, reservations = draw_changed_campus(random.Random(2))
     misfits = sum(copies[barcode] not in courses[requests[student]] for student, (barcode, _) in reservations.items())
     stranded = run_with_stranded("changed campus", copies, courses, requests, reservations)
     assert STUDENTS // 50 < len(stranded) < misfits - STUDENTS // 50
@@ -151,8 +168,46 @@ def long_dead_end():
     assert run_with_stranded("long dead end", copies, courses, requests, reservations) == list(requests)[chain:]
 
 
+def draw_events(rng, courses, requests, reservations):
+    """Returns an event for each student, and applies them to the requests and the reservations."""
+    events, course_names = [], list(courses)
+    while len(events) < STUDENTS:
+        student = f"s{rng.randrange(STUDENTS + STUDENTS // 10)}"
+        barcode, status = reservations.get(student, ("", None))
+        if student not in requests:
+            requests[student] = rng.choice(course_names)
+            events.append(("request", student, "", requests[student]))
+        elif status and rng.random() < 0.5:
+            event, new_status = ("collect", "collected") if status == "reserved" else ("exchange", "reserved")
+            reservations[student] = (barcode, new_status)
+            events.append((event, student, barcode, ""))
+        else:
+            del requests[student]
+            reservations.pop(student, None)
+            events.append(("return", "", barcode, "") if status == "collected" else ("cancel", student, "", ""))
+
+    return events
+
+
+def busy_day(shape, rng, copies, courses, requests, reservations):
+    """The events give the same report as editing the files would, and the saved files repeat it."""
+    write_records(copies, courses, requests, reservations)
+    write_csv("events.csv", "event,student,barcode,course", draw_events(rng, courses, requests, reservations))
+    today = launch(f"{shape}, with events and a save", [*NAMES, "--events", "events.csv", "--save", shape])
+    by_hand = execute(f"{shape}, edited by hand", copies, courses, requests, reservations)
+    assert today.returncode in (0, 1)
+    assert (today.returncode, today.stdout, today.stderr) == (by_hand.returncode, by_hand.stdout, by_hand.stderr)
+
+    tomorrow = launch(f"{shape}, the next day", [f"{shape}/{name}" for name in NAMES])
+    assigned, _, *rest = today.stdout.split("\n\n")
+    kept = re.sub(r" (new|moved)$", " kept", assigned, flags=re.MULTILINE)
+    assert (tomorrow.returncode, tomorrow.stdout) == (today.returncode, "\n\n".join([kept, "Moves: 0", *rest]))
+
+
 one_long_chain()
 one_popular_book()
 tangled_campus()
 changed_campus()
 long_dead_end()
+busy_day("busy campus", random.Random(3), *draw_campus(random.Random(1), 0.6))
+busy_day("busy changed campus", random.Random(4), *draw_changed_campus(random.Random(2)))

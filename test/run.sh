@@ -49,6 +49,23 @@ expect_text err 'the output is incomplete'
 expect_exit 3 sh -c '"$PROGRAM" copies courses requests stuck > /dev/full'
 expect_text err 'the output is incomplete'
 
+# Nothing is saved unless the whole report was printed.
+expect_exit 3 sh -c '"$PROGRAM" copies courses requests reservations --save unseen > /dev/full'
+[ ! -e unseen ]
+
+# Whatever has the name, a save is refused before the report.
+mkdir empty
+ln -s nowhere dangling
+for name in empty dangling copies copies/ .; do
+  expect_exit 2 "$PROGRAM" copies courses requests reservations --save "$name"
+  expect_text err 'something already has that name'
+  [ ! -s out ]
+done
+
+# An input is read only once, so it may be a pipe.
+expect_exit 0 sh -c 'cat copies | "$PROGRAM" /dev/stdin courses requests reservations --save piped/'
+diff copies piped/copies.csv
+
 # A warning changes neither the report nor the exit code, even if it can't be written.
 printf 'other,8-E\n' >> courses
 expect_exit 0 sh -c '"$PROGRAM" copies courses requests reservations 2> /dev/full'
