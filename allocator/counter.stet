@@ -1,6 +1,7 @@
 // Applies what happens at the counter to a desk's records. A refused event changes nothing.
 
-import ./desk { BadRecord, Desk }
+import ./desk { BadRecord, Desk, Status }
+import ./rules
 
 // Closing a gap in a desk's line means visiting every request. So while events are applied, the
 // order is kept as numbered tickets, and the line is put back in that order once, by `desk`.
@@ -9,6 +10,11 @@ pub type Counter {
   tickets: Map<Text, Int>,  // By student. An earlier request has a lower number.
   next_ticket: Int,
 }
+  claim every student: Text { @tickets.has(student) == @records.requests.has(student) }
+  claim every _, ticket in @tickets { ticket < @next_ticket }
+  claim every student, ticket in @tickets {
+    every other, other_ticket in @tickets { student == other or ticket != other_ticket }
+  }
 
 pub type BadEvent =
   | no_request(student: Text)
@@ -30,14 +36,39 @@ BadEvent is Shown {
 }
 
 pub fn Counter.new(take records: Desk) -> Counter {
+  claim identical(result.records, old records)
+  claim every student: Text {
+    result.tickets.get(student) == result.records.requests.position(student)
+  }
+
   var tickets = Map<Text, Int>()
-  for student, _ in records.requests { tickets[student] = tickets.size }
+  for student, _ in records.requests {
+    invariant tickets.size == records.requests.size - _rest.size()
+    invariant every other: Text {
+      tickets.get(other) == if _rest.has(other) { none } else { records.requests.position(other) }
+    }
+
+    tickets[student] = tickets.size
+  }
+
   Counter { next_ticket: tickets.size, records, tickets }
 }
 
 // Returns the records after the events so far. It copies them, so call it after a day's events and
 // not after each one.
 pub fn Counter.desk(self) -> Desk {
+  claim identical(result.copies, @records.copies), identical(result.courses, @records.courses)
+  claim identical(result.reservations, @records.reservations)
+  claim every student: Text {
+    result.requests.get(student) == @records.requests.get(student)
+  }
+
+  claim every student, ticket in @tickets {
+    every other, other_ticket in @tickets {
+      if ticket < other_ticket { rules.turn(result, student) < rules.turn(result, other) }
+    }
+  }
+
   var records = @records
   records.reorder_requests(@tickets.keys().sorted_by(student => @tickets[student]))
   records
@@ -45,6 +76,15 @@ pub fn Counter.desk(self) -> Desk {
 
 // The student joins the back of the line.
 pub fn Counter.request(edit self, student: Str, course: Str) fails BadRecord {
+  claim succeeds == (not (old @records).requests.has(student) and @records.courses.has(course))
+  claim if fails { identical(self, old self) }
+  claim if succeeds {
+    changes_only(old self, self, student)
+      and @records.requests.get(student) == course
+      and not @records.reservations.has(student)
+      and every _, ticket in old @tickets { ticket < @tickets[student] }
+  }
+
   @records.add_request(student, course)
   @tickets[student] = @next_ticket
   @next_ticket += 1
@@ -52,6 +92,10 @@ pub fn Counter.request(edit self, student: Str, course: Str) fails BadRecord {
 
 // The student takes home the copy that's reserved for them, even an unacceptable one.
 pub fn Counter.collect(edit self, student: Str, barcode: Str) fails BadEvent {
+  claim succeeds == (old self).holds(student, barcode, :reserved)
+  claim if fails { identical(self, old self) }
+  claim if succeeds { changes_status(old self, self, student, barcode, :collected) }
+
   if @records.holder(barcode) != student { fail :not_reserved(barcode, student) }
   if @records.has_collected(student) { fail :already_collected(barcode, student) }
   @records.set_status(student, :collected)
@@ -60,17 +104,40 @@ pub fn Counter.collect(edit self, student: Str, barcode: Str) fails BadEvent {
 // A collected copy comes back and is free, and its student's request and reservation end. If a
 // student is named, it has to be theirs.
 pub fn Counter.return_copy(edit self, barcode: Str, student: Str? = none) fails BadEvent {
+  claim succeeds == (old self).can_come_back(barcode, student)
+  claim if fails { identical(self, old self) }
+  claim if succeeds {
+    every holder, held in (old @records).reservations {
+      if held.barcode == barcode { ends_request(old self, self, holder) }
+    }
+  }
+
   @remove_student(@collector(barcode, student))
 }
 
 // A collected copy comes back and is reserved for its student again, who keeps their place. If a
 // student is named, it has to be theirs.
 pub fn Counter.exchange(edit self, barcode: Str, student: Str? = none) fails BadEvent {
+  claim succeeds == (old self).can_come_back(barcode, student)
+  claim if fails { identical(self, old self) }
+  claim if succeeds {
+    every holder, held in (old @records).reservations {
+      if held.barcode == barcode { changes_status(old self, self, holder, barcode, :reserved) }
+    }
+  }
+
   @records.set_status(@collector(barcode, student), :reserved)
 }
 
 // The student's request ends, with any uncollected reservation.
 pub fn Counter.cancel(edit self, student: Str) fails BadEvent {
+  claim succeeds
+    == ((old @records).requests.has(student)
+      and not ((old @records).reservations.get(student) is some(held)
+        and held.status is :collected))
+  claim if fails { identical(self, old self) }
+  claim if succeeds { ends_request(old self, self, student) }
+
   if not @records.requests.has(student) { fail :no_request(student) }
   if @records.has_collected(student) {
     fail :already_collected(@records.reservations[student].barcode, student)
@@ -90,4 +157,48 @@ fn Counter.collector(self, barcode: Str, named: Str?) -> Text fails BadEvent {
 fn Counter.remove_student(edit self, student: Str) {
   @records.swap_remove_student(student)
   @tickets.swap_remove(student)
+}
+
+spec fn Counter.holds(self, student: Str, barcode: Str, status: Status) -> Bool {
+  @records.reservations.get(student) is some(held)
+    and held.barcode == barcode
+    and held.status == status
+}
+
+// The copy is collected, and by the named student if there is one.
+spec fn Counter.can_come_back(self, barcode: Str, named: Str?) -> Bool {
+  any holder, _ in @records.reservations {
+    @holds(holder, barcode, :collected) and (named is none or named == holder)
+  }
+}
+
+// The copies and the courses are as they were, and so are everyone else's records and tickets.
+spec fn changes_only(before: Counter, after: Counter, student: Str) -> Bool {
+  identical(after.records.copies, before.records.copies)
+    and identical(after.records.courses, before.records.courses)
+    and every other: Text {
+      other == student
+        or (after.records.requests.get(other) == before.records.requests.get(other)
+          and after.records.reservations.get(other) == before.records.reservations.get(other)
+          and after.tickets.get(other) == before.tickets.get(other))
+    }
+}
+
+spec fn changes_status(
+  before: Counter,
+  after: Counter,
+  student: Str,
+  barcode: Str,
+  status: Status,
+) -> Bool {
+  changes_only(before, after, student)
+    and after.holds(student, barcode, status)
+    and after.records.requests.get(student) == before.records.requests.get(student)
+    and after.tickets.get(student) == before.tickets.get(student)
+}
+
+spec fn ends_request(before: Counter, after: Counter, student: Str) -> Bool {
+  changes_only(before, after, student)
+    and not after.records.requests.has(student)
+    and not after.records.reservations.has(student)
 }

@@ -126,6 +126,12 @@ internal fn Desk.swap_remove_student(edit self, student: Str) {
 }
 
 internal fn Desk.reorder_requests(edit self, students: [Text]) {
+  proved require students.all_distinct(student => student)
+  proved require every student: Text { students.has(student) == @requests.has(student) }
+  claim @requests.keys() == students
+  claim every student: Text { @requests.get(student) == (old @requests).get(student) }
+  claim identical(self, Desk { ..old self, requests: @requests })
+
   @requests = Map.of(students, student => (student, @requests[student]))
 }
 
@@ -172,9 +178,13 @@ pub fn Desk.has_collected(self, student: Str) -> Bool {
 }
 
 // Returns the student who has reserved or collected this copy.
-internal fn Desk.holder(self, barcode: Str) -> Text? { @holders.get(barcode) }
+internal fn Desk.holder(self, barcode: Str) -> Text? {
+  claim every student: Text { (result == student) == @is_promised(barcode, student) }
 
-spec fn Desk.is_promised(self, barcode: Str, student: Str) -> Bool {
+  @holders.get(barcode)
+}
+
+internal spec fn Desk.is_promised(self, barcode: Str, student: Str) -> Bool {
   @reservations.get(student) is some(reservation) and reservation.barcode == barcode
 }
 
