@@ -3,6 +3,8 @@
 
 pub module
 
+part proofs/next_day
+
 import ./audit
 import ./counter
 import ./desk
@@ -53,11 +55,16 @@ pub fn allocate(records: Desk) -> Allocation {
     }
   }
 
+  claim covers_everyone(records, result), can_be_recorded(records, result)
   claim never panics except [network.out_of_ids]
   claim terminates
 
   // This goes first, since the planner replaces copies faster than the search for the stranded.
-  if allocate_to_all(records) is some(allocation) { return allocation }
+  if allocate_to_all(records) is some(allocation) {
+    proof covers_the_whole_desk(records, records, allocation)
+    proof everyone_can_be_recorded(records, allocation)
+    return allocation
+  }
 
   kept = stranding.keep_promises(records)
   stranded = find_stranded(records, kept)
@@ -66,14 +73,34 @@ pub fn allocate(records: Desk) -> Allocation {
   allocation = allocate_to_all(others) else panic("the other promises can be kept")
   prove every student, _ in kept { allocation.assignments.has(student) }
   proof stranding.still_irreplaceable(records, kept.keys(), allocation.assignments.keys())
-  Allocation { ..allocation, stranded }
+  answer = Allocation { ..allocation, stranded }
+  proof covers_the_whole_desk(records, others, answer)
+  proof everyone_can_be_recorded(records, answer)
+  answer
 }
 
 // Returns the records as they stand after an allocation, with the reservations in request order.
 // It can only fail if the allocation was made for other records.
 pub fn records_after(records: Desk, allocation: Allocation) -> Desk fails BadRecord {
+  claim if can_be_recorded(records, allocation) { succeeds }
+  claim if succeeds { stands_after(records, allocation, result) }
+  claim if succeeds {
+    rules.is_in_request_order(records, result.reservations.keys())
+  }
+
   var after = records.without_reservations()
   for student, _ in records.requests {
+    invariant has_same_requests(records, after)
+    invariant every other: Text {
+      after.reservations.get(other)
+        == if _rest.has(other) { none } else { reservation_after(records, allocation, other) }
+    }
+
+    invariant rules.is_in_request_order(records, after.reservations.keys())
+    invariant every earlier, _ in after.reservations {
+      rules.turn(records, earlier) < records.requests.size - _rest.size()
+    }
+
     if allocation.assignments.get(student) is some(barcode) and not records.has_collected(student) {
       after.add_reservation(student, barcode, :reserved)
     } else if records.reservations.get(student) is some(held) {
@@ -223,24 +250,8 @@ proof fn others_have_an_answer(
     stranded.has(student) == (records.reservations.has(student) and not kept.has(student))
   }
 
-  claim every student: Text {
-    others.requests.get(student)
-      == if stranded.has(student) { none } else { records.requests.get(student) }
-  }
-
-  claim every student: Text {
-    others.reservations.get(student)
-      == if stranded.has(student) { none } else { records.reservations.get(student) }
-  }
-
-  claim every barcode: Text {
-    others.copies.get(barcode)
-      == if stranded.any(student => records.reservations[student].barcode == barcode) {
-        none
-      } else {
-        records.copies.get(barcode)
-      }
-  }
-
+  claim lacks_the_stranded(records, stranded, others)
   claim rules.is_allowed(others, kept)
+
+  drops_the_stranded(records, stranded, others)
 }

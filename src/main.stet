@@ -46,6 +46,10 @@ fn load_file(edit desk: Desk, sheet: Sheet, file: cli.File) -> (Text, Layout) {
 }
 
 fn run(options: Options) {
+  // No move is recorded unseen.
+  claim before saving.save(_, _) { io.with_stdout returned _ }
+  claim never uses files except [files.read, saving.save]
+
   if options.save is some(folder) and saving.is_taken(folder.path()) {
     fail Failure.bad_input("{folder.text()}: something already has that name")
   }
@@ -70,7 +74,6 @@ fn run(options: Options) {
     fail Failure.write_failed("the output is incomplete: {e.text()}")
   }
 
-  // This comes after the report, so that no move is recorded unseen.
   if options.save is some(folder) {
     today = saving.Files { copies, courses, requests, reservations }
     after = allocator.records_after(desk, allocation) catch _ {
