@@ -25,7 +25,7 @@ Eve can only use the 7th edition, so Ann moves to the 8th and Bo to the 9th:
     Waiting: 1
       fay  BIO100
 
-Each section is in request order. Apply the moves all together, since one may depend on another. The command changes no files, so record the assignments as reservations before the next run.
+Each section is in request order. Apply the moves all together, since one may depend on another. The command never changes its input files, so use `--save` to record the assignments for the next run.
 
 The four files are UTF-8 CSV, each with a header row:
 
@@ -43,14 +43,62 @@ If a course drops an edition, the students who hold it are given acceptable copi
     Stranded: 1
       gil  C100  calculus-6e  collected
 
-It exits with 0 even if students are waiting, with 1 if anyone is stranded, with 2 for bad input, and with 3 if its output was lost.
+It exits with 0 even if students are waiting, with 1 if anyone is stranded, with 2 for bad input, and with 3 if its output was lost or its save failed.
+
+## From one day to the next
+
+`--events FILE` applies what happened at the counter, in order, before anything is allocated. `--save FOLDER` creates a folder with tomorrow's four files. They work alone or together. After `stet build`, this runs Monday and then Tuesday:
+
+```sh
+rm -rf tmp/tue tmp/wed  # A save never replaces a folder.
+tmp/main demo/copies.csv demo/courses.csv demo/requests.csv demo/reservations.csv --save tmp/tue
+
+cat > tmp/tuesday.csv <<END
+event,student,barcode,course
+collect,ann,C102,
+return,,B201,
+cancel,eve,,
+request,gil,,MATH110
+END
+tmp/main tmp/tue/copies.csv tmp/tue/courses.csv tmp/tue/requests.csv tmp/tue/reservations.csv \
+  --events tmp/tuesday.csv --save tmp/wed
+```
+
+Monday's report is the one above. On Tuesday, Fay gets the copy that Cy returned, and Gil the one that Eve gave up:
+
+```text
+Assignments: 5
+  ann  C102  calculus-8e  collected
+  bo   C103  calculus-9e  kept
+  di   B202  biology-3e   kept
+  fay  B201  biology-3e   new
+  gil  C101  calculus-7e  new
+
+Moves: 0
+
+Waiting: 0
+```
+
+The events file has all four of those columns. An event ignores the cells that it doesn't use.
+
+| Event | Needs | What happens | It's refused |
+|-|-|-|-|
+| `request` | student, course | They join the back of the line. | as a row of the requests would be |
+| `collect` | student, barcode | They take home the copy that's reserved for them on file, even an unacceptable one. | for any other copy, or if it's already collected |
+| `return` | barcode | The copy is free, and its student's request and reservation end. They may ask again. | if the copy isn't collected, or the row names a student who doesn't hold it |
+| `exchange` | barcode | The copy is reserved for its student again, who keeps their place. It's replaced if it's unacceptable and the usual rules allow. | as a return is |
+| `cancel` | student | Their request ends, with any uncollected reservation. | if they have no request, or have collected a copy |
+
+A refused event is bad input, and nothing is reported or saved. So is a `--save` name that anything already has.
+
+The saved requests are those left after the events, in order. The saved reservations are the assignments and the stranded students' copies, in request order. Each file keeps its columns, and a student's row keeps its extra cells for as long as that request or reservation lasts. The folder is saved after the whole report has been printed, even if someone is stranded, and appears whole or not at all. After an exit with 3, don't act on the report until a run has saved it.
 
 ## The library
 
 The package is in allocator/. Add it to your project with `stet add PATH/TO/allocator campus/allocator`.
 
 ```stet
-import campus/allocator { Desk }
+import campus/allocator { Counter, Desk }
 
 fn main() {
   var desk = Desk.new()
@@ -68,18 +116,34 @@ fn main() {
   for student, move in allocation.moves { Console.print("{student} gives up {move.from}") }
   for student in allocation.waiting { Console.print("{student} waits") }
   for student in allocation.stranded { Console.print("{student} is stranded") }
+
+  // The next day.
+  var counter = Counter.new(allocator.records_after(desk, allocation))
+  counter.collect("bo", "C1")
+  counter.cancel("ann")
+  counter.request("cy", "MATH120")
+  for student, barcode in allocator.allocate(counter.desk()).assignments {
+    Console.print("{student} has {barcode}")
+  }
 }
 ```
 
 The `add_` methods fail with a `BadRecord` for a duplicate or an unknown name. `allocate` doesn't fail, so look at `stranded`: those students still hold their copies, but aren't in `assignments`.
 
+`records_after` returns the records as they stand after an allocation. A `Counter` has the five events, as `request`, `collect`, `return_copy`, `exchange` and `cancel`. A refused request fails with a `BadRecord`, and any other refused event with a `BadEvent`. `desk()` copies the records, so call it after a day's events and not after each one.
+
 ## How sure it is
 
-The proofs cover the library, from the calls that fill a `Desk` to the answer that `allocate` returns. They don't cover the command.
+The proofs cover the library, from the calls that fill a `Desk` to the answer that `allocate` returns and the records after it. Of the command, they cover only this: it calls for a save only after its call to print the report has succeeded, and writes files in no other way.
 
 **Proved of a `Desk`.**
 - It starts empty. Each copy, edition, request and reservation is stored as given, after the earlier ones, which stay as they were. Accepting an edition again changes nothing.
 - A record is refused only if it repeats a barcode or a student, names something unknown, or promises a copy that's already promised. Such a record is always refused, and changes nothing.
+
+**Proved of a `Counter`,** for calls that return.
+- It starts with the desk's records and their order, and `desk()` returns the records that it has, in the line's order.
+- Each event does what the table above says, and is refused in just the cases there. For a request, those are a second request and an unknown course.
+- An event changes only its own student's records, and everyone else keeps their order in the line. A refused event changes nothing.
 
 **Proved of every allocation,** on the records without the stranded students and their copies. All other records stay as they were, in their order.
 - Everyone who was promised a book has one, and a collected copy stays with its student.
@@ -95,6 +159,11 @@ The proofs cover the library, from the calls that fill a `Desk` to the answer th
 - No arrangement gives a stranded student an acceptable copy, while the earlier holders who aren't stranded have one too, every other holder has one or their own, and collected copies stay put.
 - Nobody is stranded exactly when some arrangement gives every holder an acceptable copy and leaves collected copies where they are.
 
+**Proved of the records after an allocation,** for calls that return.
+- `records_after` never refuses what `allocate` returned for the same records.
+- The copies, courses and requests are as they were. Each assigned student has their assigned copy, as reserved unless they've collected it, and a stranded student's reservation is as it was. Nobody else has one, and they're in request order.
+- Allocated again, those records have the same students served, waiting and stranded.
+
 **Proved of the search.** `allocate` always ends with an allocation. It never panics, unless its search needs over 2^32 nodes. It uses one for each course and each edition, though that count isn't proved. Running out of memory isn't covered, and nor is how long it takes. It still audits each answer as it runs, and that audit is proved to pass.
 
 **Only tested.**
@@ -102,7 +171,11 @@ The proofs cover the library, from the calls that fill a `Desk` to the answer th
 - Which of a course's holders moves, and which of an edition's copies goes out. These are checked on randomly drawn desks.
 - That the others get the very same copies as they would if the stranded students and their copies had never been on file.
 - That the same input gives the same answer.
-- Which `BadRecord` a refused record gets, and the wording of every message.
-- All of the command: reading the files, the warnings, printing the report and the exit codes.
+- That the records after an allocation, allocated again, give everyone the very same copy, with no moves.
+- Which `BadRecord` or `BadEvent` a refusal gets, and the wording of every message.
+- The rest of the command: reading the files and the events, the warnings, printing the report, what's written in the saved files and the exit codes.
+- That saved files load. Each row is also checked as it's written, and the save fails if one would look like a header or like several rows.
+- That a save which fails or is killed leaves no four files in its folder. This is simulated with kills, power cuts and disk errors. If the disk fails at the last step and then won't let the files be removed, the message says so.
 - Speed. 50,000 students take about a second or less, if each course accepts a few editions. A million, in courses that overlap at random, take about a minute and 750 MB. The time also grows with the editions that a course accepts: 50,000 students in one course took 3 seconds with 2,000 editions, and over a minute with 50,000.
 - Speed when students are stranded. 50,000 students, of whom about 10,000 hold unacceptable copies after 500 courses changed their lists, take about half a second, and up to 3 seconds if no copy is free. The time grows with those holders times the promised copies: 400,000 students who all had to exchange editions took 47 seconds.
+- Speed with events. 50,000 students and 50,000 events, with a save, take about a quarter of a second. An event takes constant time, so the slow cases are the two above.
