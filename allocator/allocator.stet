@@ -19,6 +19,7 @@ pub type Status = desk.Status
 pub type BadRecord = desk.BadRecord
 pub type Counter = counter.Counter
 pub type BadEvent = counter.BadEvent
+pub type NoReplacement = stranding.NoReplacement
 
 // Each of these is in request order.
 pub data Allocation {
@@ -36,26 +37,40 @@ pub data Move { from: Text, to: Text }
 // Serves as many students as possible. Among the ways to do that, it serves the earliest requests,
 // and then moves the fewest reservations. A student whose unacceptable copy can't be replaced is
 // stranded, and the others are served as if that student and that copy weren't on file.
-pub fn allocate(records: Desk) -> Allocation {
-  claim keeps_every_rule(records.without(result.stranded), result)
-  claim rules.is_in_request_order(records, result.stranded)
-  claim result.stranded.is_empty() == not rules.has_no_answer(records)
-  claim every student in result.stranded {
-    records.reservations.has(student)
-      and not rules.holds_acceptable_copy(records, student)
-      and rules.is_irreplaceable(records, result.assignments.keys(), student)
+//
+// It only fails if a reserved copy has been withdrawn, and no reshuffle can replace it.
+pub fn allocate(records: Desk) -> Allocation fails NoReplacement {
+  claim fails == rules.breaks_a_promise(records)
+  claim if succeeds { keeps_every_rule(records.without(result.stranded), result) }
+  claim if succeeds { rules.is_in_request_order(records, result.stranded) }
+  claim if succeeds {
+    result.stranded.is_empty() == not rules.has_no_answer(records)
   }
 
-  // Nobody loses their book, and nobody is sent for a copy that a stranded student has.
-  claim every student, reservation in records.reservations {
-    if result.stranded.has(student) {
-      not rules.is_given(result.assignments, reservation.barcode)
-    } else {
-      rules.gets_acceptable_copy(records, result.assignments, student)
+  claim if succeeds {
+    every student in result.stranded {
+      records.reservations.has(student)
+        and not rules.holds_acceptable_copy(records, student)
+        and rules.is_irreplaceable(records, result.assignments.keys(), student)
     }
   }
 
-  claim covers_everyone(records, result), can_be_recorded(records, result)
+  // Nobody loses their book, and nobody is sent for a copy that a stranded student has.
+  claim if succeeds {
+    every student, reservation in records.reservations {
+      if result.stranded.has(student) {
+        records.copies.has(reservation.barcode)
+          and not rules.is_given(result.assignments, reservation.barcode)
+      } else {
+        rules.gets_acceptable_copy(records, result.assignments, student)
+      }
+    }
+  }
+
+  claim if succeeds {
+    covers_everyone(records, result) and can_be_recorded(records, result)
+  }
+
   claim never panics except [network.out_of_ids]
   claim terminates
 

@@ -112,3 +112,47 @@ test "an allocation that's out of date can't give away a copy that's been collec
   outdated = allocate(chain_desk(:reserved))
   expect records_after(chain_desk(:collected), outdated) fails :already_promised("c8", "ann")
 }
+
+test "a withdrawn copy is replaced by a chain of moves, ahead of a newcomer" {
+  var records = chain_desk(:reserved)
+  records.add_request("di", "third")
+  records.remove_copies(Set.of(["c7"]))
+  allocation = allocate(records)
+  expect allocation.moves.into_list()
+    == [("ann", Move { from: "c7", to: "c8" }), ("bo", Move { from: "c8", to: "c9" })]
+  expect allocation.waiting == ["cy", "di"]
+}
+
+test "a withdrawn copy is replaced ahead of an earlier student's unacceptable one" {
+  var records = misfit_desk(:reserved)
+  records.remove_copies(Set.of(["old1"]))
+  allocation = allocate(records)
+  expect allocation.assignments.into_list() == [("ann", "good")]
+  expect allocation.stranded == ["bo"]
+}
+
+test "there's no allocation if a withdrawn copy can't be replaced" {
+  var records = chain_desk(:collected)
+  records.remove_copies(Set.of(["c7"]))
+  expect allocate(records) fails NoReplacement { student: "ann", barcode: "c7" }
+}
+
+test "if two withdrawn copies need one replacement, the later request is named" {
+  var records = misfit_desk(:reserved)
+  records.remove_copies(Set.of(["old1", "old2"]))
+  expect allocate(records) fails NoReplacement { student: "ann", barcode: "old1" }
+}
+
+test "a stranded student's copy doesn't replace a withdrawn one" {
+  var records = chain_desk(:reserved)
+  records.add_reservation("cy", "c9", :reserved)
+  records.remove_copies(Set.of(["c8"]))
+  expect allocate(records) fails NoReplacement { student: "bo", barcode: "c8" }
+}
+
+test "an allocation that's out of date can't give out a copy that's been withdrawn since" {
+  var records = chain_desk(:reserved)
+  outdated = allocate(records)
+  records.remove_copies(Set.of(["c9"]))
+  expect records_after(records, outdated) fails :unknown_copy("c9")
+}

@@ -12,8 +12,10 @@ pub type Desk {
 }
   claim every _, editions in @courses { editions.all_distinct(edition => edition) }
   claim every _, course in @requests { @courses.has(course) }
+
+  // An uncollected reservation outlasts its copy's withdrawal, until an allocation moves it.
   claim every student, reservation in @reservations {
-    @requests.has(student) and @copies.has(reservation.barcode)
+    @requests.has(student) and (@copies.has(reservation.barcode) or reservation.status is :reserved)
   }
 
   // No copy is promised to two students, since a barcode has only one holder.
@@ -133,6 +135,16 @@ internal fn Desk.reorder_requests(edit self, students: [Text]) {
   claim identical(self, Desk { ..old self, requests: @requests })
 
   @requests = Map.of(students, student => (student, @requests[student]))
+}
+
+// Takes copies out of the stock. Any reservations for them stay, for an allocation to move.
+internal fn Desk.remove_copies(edit self, barcodes: Set<Text>) {
+  proved require every _, held in @reservations {
+    held.status is :reserved or not barcodes.has(held.barcode)
+  }
+
+  if barcodes.is_empty() { return }
+  @copies.retain((barcode, _) => not barcodes.has(barcode))
 }
 
 internal fn Desk.without_reservations(self) -> Desk {

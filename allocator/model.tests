@@ -4,7 +4,13 @@ import random
 import ./allocator { Desk }
 
 // Copies, editions, courses and students are all numbered from 0.
-data World { edition_of: List<Int>, accepted: List<List<Int>>, students: List<Student> }
+data World {
+  edition_of: List<Int>,
+  accepted: List<List<Int>>,
+  students: List<Student>,
+  withdrawn: List<Int> = [],
+}
+
 data Student { course: Int, reserved: Int?, has_collected: Bool }
 
 // What's the same in all the best arrangements. It leaves out those who are stranded.
@@ -53,8 +59,27 @@ fn changed_world(edit rng: random.Rng, scale: Int, kinds: Int) -> World {
   world
 }
 
+// A drawn desk, changed or not, after a few of its uncollected copies have been withdrawn.
+fn damaged_world(edit rng: random.Rng, scale: Int, kinds: Int) -> World {
+  var world = if rng.chance(0.5) {
+    random_world(edit rng, scale, kinds)
+  } else {
+    changed_world(edit rng, scale, kinds)
+  }
+
+  for _ in 0..rng.between(1, scale / 3) {
+    at = rng.below(world.edition_of.size)
+    if not world.students.any(student => student.has_collected and student.reserved == at) {
+      world.withdrawn.push_unique(at)
+    }
+  }
+
+  world
+}
+
 fn World.may_have(self, student: Student, at: Int) -> Bool {
   @accepted[student.course].has(@edition_of[at])
+    and not @withdrawn.has(at)
     and (not student.has_collected or student.reserved == at)
 }
 
@@ -86,6 +111,7 @@ fn World.desk(self, left_out: [Int] = []) -> Desk {
     )
   }
 
+  records.remove_copies(Set.of(@withdrawn.map(at => "{at}")))
   records
 }
 
@@ -170,14 +196,14 @@ fn World.admit_in_turn(self) -> Outcome? {
 }
 
 // Returns whether these students can all have acceptable copies, while every other holder has an
-// acceptable copy or their own, and collected copies stay put.
+// acceptable copy or their own, collected copies stay put and withdrawn ones go unused.
 fn World.can_replace(self, replaced: [Int]) -> Bool {
   var costs = List<u32>(), holders = 0
   for number, student in @students {
     if student.reserved is none { continue }
     holders += 1
     for at in 0..@edition_of.size {
-      may_keep = student.reserved == at and not replaced.has(number)
+      may_keep = student.reserved == at and not replaced.has(number) and not @withdrawn.has(at)
       costs.push(if may_keep or @may_have(student, at) { 0 } else { 1 })
     }
   }
@@ -273,6 +299,30 @@ test "a holder is stranded just if their copy can't be replaced in their turn" (
   }
 }
 
+test "after withdrawals, a desk gets the best arrangement, or fails if a promise can't be kept" (
+  seed: u64,
+) {
+  var rng = random.new(seed)
+  for (scale, kinds) in [(8, 6), (30, 8), (30, 30)] {
+    for _ in 0..5 {
+      world = damaged_world(edit rng, scale, kinds)
+      records = world.desk()
+      today = allocator.allocate(records) catch e {
+        expect not world.can_replace([])
+        expect world.withdrawn.any(at => "{at}" == e.barcode)
+        expect records.reservations[e.student].barcode == e.barcode
+        continue
+      }
+
+      expect world.can_replace([])
+      expect today.stranded == world.stranded().map(at => "{at}")
+      expect world.allocate() == world.without_stranded().admit_in_turn()
+      tomorrow = allocator.allocate(allocator.records_after(records, today))
+      expect tomorrow == allocator.Allocation { ..today, moves: Map() }
+    }
+  }
+}
+
 test "the others get just what they would if the stranded and their copies weren't on file" (
   seed: u64,
 ) {
@@ -334,6 +384,22 @@ test "the changed desks include ones with several students stranded and several 
   var rng = random.new(1)
   allocations = List.filled_by(300, _ => allocator.allocate(changed_world(edit rng, 30, 8).desk()))
   expect allocations.count(found => found.stranded.size >= 2 and found.moves.size >= 2) >= 30
+}
+
+test "the damaged desks include failures, and replacements while others are stranded" {
+  var rng = random.new(1), failures = 0, replacements = 0
+  for _ in 0..300 {
+    records = damaged_world(edit rng, 30, 8).desk()
+    found = allocator.allocate(records) catch _ {
+      failures += 1
+      continue
+    }
+
+    if found.stranded.is_empty() { continue }
+    replacements += found.moves.count((_, move) => not records.copies.has(move.from))
+  }
+
+  expect failures >= 10 and replacements >= 30
 }
 
 test "the random desks include a choice of holders to move, and of copies to hand out" {

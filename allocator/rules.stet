@@ -103,14 +103,21 @@ pub spec fn gets_acceptable_copy(desk: Desk, arrangement: Map<Text, Text>, stude
   arrangement.get(student) is some(barcode) and is_acceptable(desk, student, barcode)
 }
 
-// It keeps every rule, except that a holder may be left with their own unacceptable copy.
+// It keeps every rule, except that a holder may be left with their own unacceptable copy, if it
+// hasn't been withdrawn.
 pub spec fn is_tolerable(desk: Desk, arrangement: Map<Text, Text>) -> Bool {
   shares_no_copy(arrangement)
     and leaves_collected_copies(desk, arrangement)
     and every student, reservation in desk.reservations {
       gets_acceptable_copy(desk, arrangement, student)
-        or arrangement.get(student) == reservation.barcode
+        or (arrangement.get(student) == reservation.barcode
+          and desk.copies.has(reservation.barcode))
     }
+}
+
+// Whatever is done, someone who was promised a book is left without one.
+pub spec fn breaks_a_promise(desk: Desk) -> Bool {
+  every arrangement: Map<Text, Text> { not is_tolerable(desk, arrangement) }
 }
 
 // Any way to give this student an acceptable copy denies one to a served holder who asked earlier.

@@ -6,20 +6,38 @@ import ./desk { Desk }
 import ./holdings { Holdings, Need }
 import ./rules
 
+// This student's reserved copy has been withdrawn, and no reshuffle can find them another.
+pub data NoReplacement { student: Text, barcode: Text }
+
+pub NoReplacement is Shown {
+  fn text(self) -> Text {
+    "copy {@barcode} is reserved for {@student}, and no other copy can replace it"
+  }
+}
+
+// The edition of each copy that's in stock or reserved, by its barcode. A withdrawn copy has none,
+// so no course accepts it. A copy's position here is its number in the holdings.
+type Copies = Map<Text, Text?>
+
 // Returns an acceptable copy for each holder who isn't stranded. That shows that they can all have
 // one, but it isn't their final copy, since it takes no account of newcomers or of needless moves.
-pub fn keep_promises(desk: Desk) -> Map<Text, Text> {
-  claim strands_the_rest(desk, result)
-  claim every student, _ in desk.reservations {
-    result.has(student)
-      or (not rules.holds_acceptable_copy(desk, student)
-        and rules.is_irreplaceable(desk, result.keys(), student))
+pub fn keep_promises(desk: Desk) -> Map<Text, Text> fails NoReplacement {
+  claim fails == rules.breaks_a_promise(desk)
+  claim if succeeds { strands_the_rest(desk, result) }
+  claim if succeeds {
+    every student, _ in desk.reservations {
+      result.has(student)
+        or (not rules.holds_acceptable_copy(desk, student)
+          and rules.is_irreplaceable(desk, result.keys(), student))
+    }
   }
 
   claim never panics
   claim terminates
 
-  var held = starting_holdings(desk)
+  copies = list_copies(desk)
+  var held = starting_holdings(desk, copies)
+  replace_withdrawn(desk, copies, edit held)
   spec var replaced: [Text] = []
   for student, _ in desk.requests {
     invariant models(desk, held), held.meets_needs(), held.has_true_zones()
@@ -36,7 +54,7 @@ pub fn keep_promises(desk: Desk) -> Map<Text, Text> {
     }
 
     reservation = desk.reservations.get(student) else continue
-    holder = number(desk.copies, reservation.barcode)
+    holder = number(copies, reservation.barcode)
     spec before = held
     held.replace(holder)
     spec earlier_replaced = replaced
@@ -56,7 +74,7 @@ pub fn keep_promises(desk: Desk) -> Map<Text, Text> {
   }
 
   held.restore_own_copies()
-  kept = acceptable_copies(desk, held)
+  kept = acceptable_copies(desk, copies, held)
   proof keeps_the_replaced(desk, held, replaced, kept)
   proof still_irreplaceable(desk, replaced, kept.keys())
 
@@ -77,26 +95,49 @@ pub spec fn strands_the_rest(desk: Desk, kept: Map<Text, Text>) -> Bool {
     }
 }
 
-fn acceptable_copies(desk: Desk, held: Holdings) -> Map<Text, Text> {
-  proved require held.needs.size == desk.copies.size
+// The holders of withdrawn copies go first, since they have no copy to be stranded with.
+fn replace_withdrawn(desk: Desk, copies: Copies, edit held: Holdings) fails NoReplacement {
+  for student, _ in desk.requests {
+    reservation = desk.reservations.get(student) else continue
+    if desk.copies.has(reservation.barcode) { continue }
+    holder = number(copies, reservation.barcode)
+    held.replace(holder)
+    if held.needs[holder] is :acceptable_or_own(_) {
+      fail NoReplacement { student, barcode: reservation.barcode }
+    }
+  }
+}
+
+fn acceptable_copies(desk: Desk, copies: Copies, held: Holdings) -> Map<Text, Text> {
+  proved require held.needs.size == copies.size
   claim lists_acceptable_copies(desk, held, result)
 
   var kept = Map<Text, Text>()
   for student, reservation in desk.reservations {
-    barcode = desk.copies.key_at(held.copy_of[number(desk.copies, reservation.barcode)])
+    barcode = copies.key_at(held.copy_of[number(copies, reservation.barcode)])
     if desk.can_use(student, barcode) { kept[student] = barcode }
   }
 
   kept
 }
 
-fn starting_holdings(desk: Desk) -> Holdings {
+fn list_copies(desk: Desk) -> Copies {
+  var copies = Copies()
+  for barcode, edition in desk.copies { copies[barcode] = edition }
+  for _, held in desk.reservations {
+    if not copies.has(held.barcode) { copies[held.barcode] = none }
+  }
+
+  copies
+}
+
+fn starting_holdings(desk: Desk, copies: Copies) -> Holdings {
   claim models(desk, result), result.meets_needs(), result.has_true_zones()
   claim has_needs(desk, result, [])
   claim never panics
 
-  var editions = Map<Text, ()>(), edition_of = List<Int>()
-  for _, edition in desk.copies { edition_of.push(editions.position_or_insert(edition, ())) }
+  var editions = Map<Text?, ()>(), edition_of = List<Int>()
+  for _, edition in copies { edition_of.push(editions.position_or_insert(edition, ())) }
 
   accepted = desk.courses.map((_, names) => names.filter_map(name => editions.position(name)))
   prove every course, listed in accepted {
@@ -105,13 +146,13 @@ fn starting_holdings(desk: Desk) -> Holdings {
     }
   }
 
-  var needs = List.filled(desk.copies.size, Need.anything)
+  var needs = List.filled(copies.size, Need.anything)
   for student, reservation in desk.reservations {
     invariant every done, _ in desk.reservations {
       _rest.has(done) or needs[own_number(desk, done)] == need_of(desk, [], done)
     }
 
-    needs[number(desk.copies, reservation.barcode)] = starting_need(desk, student)
+    needs[number(copies, reservation.barcode)] = starting_need(desk, student)
   }
 
   Holdings.new(editions.size, edition_of, accepted, needs)

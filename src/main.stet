@@ -69,7 +69,7 @@ fn run(options: Options) {
     print_message("warning: these look alike, but count as different editions: {quoted}")
   }
 
-  allocation = allocator.allocate(desk)
+  allocation = allocator.allocate(desk) catch e { fail Failure.bad_input(e.text()) }
   io.with_stdout(printer => printer(report.render(desk, allocation))) catch e {
     fail Failure.write_failed("the output is incomplete: {e.text()}")
   }
