@@ -59,6 +59,25 @@ test "a cancellation ends the request and any reservation, and the others keep t
   expect counter.line() == ["bo c2 collected", "di"]
 }
 
+test "a withdrawal changes only the stock, and the other copies keep their order" {
+  var counter = small_counter()
+  (barcode, left) = each(("c1", "c2 c3"), ("c3", "c1 c2"))
+  counter.withdraw(barcode)
+  expect counter.desk().copies.keys().join(" ") == left
+  expect counter.desk().courses == small_counter().desk().courses
+  expect counter.line() == small_counter().line()
+}
+
+test "a withdrawn copy can't be collected or withdrawn again, even at another counter" {
+  var counter = small_counter()
+  counter.withdraw("c1")
+  if each(false, true) { counter = Counter.new(counter.desk()) }
+  before = counter
+  expect counter.collect("ann", "c1") fails :withdrawn("c1")
+  expect counter.withdraw("c1") fails :withdrawn("c1")
+  expect counter == before
+}
+
 test "a refused event says why, and changes nothing" {
   var counter = small_counter()
   expect counter.request("cy", "math") fails :second_request("cy")
@@ -75,16 +94,32 @@ test "a refused event says why, and changes nothing" {
   expect counter.exchange("c2", "ann") fails :not_the_holder("c2", "ann")
   expect counter.cancel("al") fails :no_request("al")
   expect counter.cancel("bo") fails :already_collected("c2", "bo")
+  expect counter.withdraw("c9") fails :unknown_copy("c9")
+  expect counter.withdraw("") fails :unknown_copy("")
+  expect counter.withdraw("c2") fails :already_collected("c2", "bo")
   expect counter == small_counter()
 }
 
-type Kind = request | collect | return_copy | exchange | cancel
+type Kind = request | collect | return_copy | exchange | cancel | withdraw
 
 // A slow model keeps the line as a list of these.
 data Place { student: Text, barcode: Text? = none, is_collected: Bool = false }
 
 // Returns whether the model accepts the event. A blank student is one that isn't named.
-fn apply_to_model(edit line: List<Place>, kind: Kind, student: Str, barcode: Str) -> Bool {
+fn apply_to_model(
+  edit line: List<Place>,
+  edit stock: List<Text>,
+  kind: Kind,
+  student: Str,
+  barcode: Str,
+) -> Bool {
+  if kind is not :request | :cancel and not stock.has(barcode) { return false }
+  if kind is :withdraw {
+    if line.any(place => place.barcode == barcode and place.is_collected) { return false }
+    stock.retain(other => other != barcode)
+    return true
+  }
+
   if kind is :request {
     if line.any(place => place.student == student) { return false }
     line.push(Place { student })
@@ -116,6 +151,7 @@ fn Counter.accepts(edit self, kind: Kind, student: Str, barcode: Str) -> Bool {
       :return_copy => @return_copy(barcode, named)
       :exchange => @exchange(barcode, named)
       :cancel => @cancel(student)
+      :withdraw => @withdraw(barcode)
     }
   } catch _ {
     return false
@@ -124,7 +160,7 @@ fn Counter.accepts(edit self, kind: Kind, student: Str, barcode: Str) -> Bool {
   true
 }
 
-test "any run of events leaves the same line as a slow model" (seed: u64) {
+test "any run of events leaves the same line and stock as a slow model" (seed: u64) {
   var rng = random.new(seed), records = Desk.new(), line = List<Place>()
   records.accept_edition("math", "8e")
   for at in 0..8 {
@@ -135,14 +171,15 @@ test "any run of events leaves the same line as a slow model" (seed: u64) {
     line.push(Place { student, barcode, is_collected })
   }
 
-  var counter = Counter.new(records)
+  var stock = records.copies.keys(), counter = Counter.new(records)
   for _ in 0..60 {
     (kind, at) = (Kind.all[rng.below(Kind.all.size)], rng.below(10))
     student: Text = if rng.chance(0.2) { "" } else { "s{at}" }
     barcode = "c{if rng.chance(0.2) { rng.below(10) } else { at }}"
     expect counter.accepts(kind, student, barcode)
-      == apply_to_model(edit line, kind, student, barcode)
+      == apply_to_model(edit line, edit stock, kind, student, barcode)
     after = counter.desk()
+    expect after.copies.keys() == stock
     expect after.requests.keys() == line.map(place => place.student)
     expect after.reservations.size == line.count(place => place.barcode is not none)
     for place in line {

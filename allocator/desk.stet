@@ -115,7 +115,7 @@ pub fn Desk.add_reservation(edit self, student: Str, barcode: Str, status: Statu
 }
 
 internal fn Desk.set_status(edit self, student: Str, status: Status) {
-  proved require @reservations.has(student)
+  proved require @reservations.get(student) is some(held) and @copies.has(held.barcode)
 
   @reservations[student].status = status
 }
@@ -211,7 +211,7 @@ spec fn adds_entry<V: Copy>(
 }
 
 // Just the entries with these keys are gone, and the others stay as they were, in their order.
-spec fn drops_entries<V: Copy>(
+internal spec fn drops_entries<V: Copy>(
   before: Map<Text, V>,
   after: Map<Text, V>,
   is_dropped: fn(Text) -> Bool,
