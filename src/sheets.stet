@@ -54,12 +54,33 @@ pub fn rewrite(sheet: Sheet, original: Str, rows: [List<Text>], joined: Set<Text
     panic("the file has already been loaded")
   }
 
-  var text: Text = if original.starts_with(byte_order_mark) { byte_order_mark } else { "" }
-  csv.add_exact_row(edit text, layout.header, ',', :lf)
+  var text = start_file(original, layout)
   for values in rows {
     csv.add_exact_row(edit text, layout.row(values, earlier.get(values[0])), ',', :lf)
   }
 
+  text
+}
+
+// Returns the copies' file without these barcodes' rows. The others' cells stay as they were read.
+pub fn without_copies(original: Str, barcodes: Set<Text>) -> Text {
+  claim if barcodes.is_empty() { result == original }
+
+  if barcodes.is_empty() { return original }
+  var rows = ""
+  layout = each_row(original, Sheet.copies.columns(), (values, cells) => {
+    if not barcodes.has(values[0]) { csv.add_exact_row(edit rows, cells, ',', :lf) }
+  }) catch _ {
+    panic("the file has already been loaded")
+  }
+
+  start_file(original, layout) + rows
+}
+
+// Returns the header row, after any byte-order mark that `original` has.
+fn start_file(original: Str, layout: Layout) -> Text {
+  var text: Text = if original.starts_with(byte_order_mark) { byte_order_mark } else { "" }
+  csv.add_exact_row(edit text, layout.header, ',', :lf)
   text
 }
 

@@ -302,9 +302,9 @@ fn quoted_row(cells: [Text]) -> Text {
   cells.map(cell => "\"" + cell.replace("\"", "\"\"") + "\"").join(",") + "\n"
 }
 
-fn read_requests(text: Str) -> Rows {
+fn read_rows(sheet: Sheet, text: Str) -> Rows {
   var rows = Rows()
-  layout = each_row(text, ["student", "course"], (_, cells) => rows.push(cells))
+  layout = each_row(text, sheet.columns(), (_, cells) => rows.push(cells))
   [layout.header] + rows
 }
 
@@ -316,15 +316,35 @@ test "whatever its cells hold, a rewritten row reads back, or else no file could
     header: List<Text> = [draw_awkward(edit rng), "course", "student"]
     (note, student) = (draw_awkward(edit rng), "{unpadded(draw_awkward(edit rng))}")
     original = quoted_row(header) + quoted_row([note, "math", student])
-    _ = read_requests(original) catch _ { continue }
+    _ = read_rows(:requests, original) catch _ { continue }
     course = "{unpadded(draw_awkward(edit rng))}"
     row: List<Text> = [note, course, student]
     if student.is_empty() or course.is_empty() { continue }
     text = rewrite(:requests, original, [[student, course]], Set()) catch _ {
-      expect read_requests(quoted_row(header) + quoted_row(row)) fails BadLine { .. }
+      expect read_rows(:requests, quoted_row(header) + quoted_row(row)) fails BadLine { .. }
       continue
     }
 
-    expect read_requests(text) == [header, row]
+    expect read_rows(:requests, text) == [header, row]
+  }
+}
+
+test "a copy's row is left out, and the others keep their order and their cells" {
+  mark = each("", "\u{feff}")
+  (header, first, last) = ("note,edition, barcode ,note", " a ,8e, c3 ,\"c2,\r\nc4\"", "c2,c2,c1,")
+  original = "{mark}{header}\r\n{first}\r\n\r\n\"wet\nand torn\",8e,c2\u{a0},\r\n{last}"
+  expect without_copies(original, Set.of(["c2"])) == "{mark}{header}\n{first}\n{last}\n"
+  expect without_copies(original, Set.of(["c1", "c2", "c3"])) == "{mark}{header}\n"
+  expect without_copies(original, Set()) == original
+}
+
+test "whatever their cells hold, the copies that are left read back" (seed: u64) {
+  var rng = random.new(seed)
+  for _ in 0..100 {
+    header: List<Text> = [draw_awkward(edit rng), "edition", "barcode"]
+    row = List.filled_by(3, _ => draw_awkward(edit rng))
+    original = quoted_row(header) + ",8e,gone\n" + quoted_row(row)
+    rows = read_rows(:copies, original) catch _ { continue }
+    expect read_rows(:copies, without_copies(original, Set.of(["gone"]))) == [header] + rows[2..]
   }
 }
