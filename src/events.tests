@@ -24,6 +24,7 @@ test "each event is applied, and ignores the cells that it doesn't use" {
   expect outcome("{header}return,,c2,{unused}") == "ann reserved, cy"
   expect outcome("{header}exchange,,c2,{unused}") == "ann reserved, bo reserved, cy"
   expect outcome("{header}cancel,ann,{unused},{unused}") == "bo collected, cy"
+  expect outcome("{header}withdraw,{unused},c1,{unused}") == "ann reserved, bo collected, cy"
 }
 
 test "events apply in order" {
@@ -44,6 +45,9 @@ test "a refused event is reported with its line and its reason" {
     ("exchange,ann,c2,", "ann doesn't hold copy c2"),
     ("cancel,di,,", "di has no request"),
     ("cancel,bo,,", "bo has already collected copy c2"),
+    ("withdraw,ann,,math", "barcode can't be blank"),
+    ("withdraw,,c9,", "there's no copy with the barcode c9"),
+    ("withdraw,bo,c2,", "bo has already collected copy c2"),
     (",ann,c1,math", "event can't be blank"),
     ("request,,c1,math", "student can't be blank"),
     ("request,di,c1,\u{200e}", "course can't be blank"),
@@ -56,9 +60,20 @@ test "a refused event is reported with its line and its reason" {
   expect outcome("{header}\n{row}\n") == "3: {problem}"
 }
 
+test "a later event that needs a withdrawn copy is refused" {
+  (event, problem) = each(
+    ("collect", "has already been withdrawn"),
+    ("withdraw", "has already been withdrawn"),
+    ("return", "isn't collected"),
+    ("exchange", "isn't collected"),
+  )
+  expect outcome("{header}withdraw,,c1,\n{event},ann,c1,") == "3: copy c1 {problem}"
+}
+
 test "an unknown event is refused" {
   expect outcome("{header}{each("renew", "Collect", "return_copy")},ann,c1,math")
-    == "2: event must be one of the allowed values (request, collect, return, exchange, cancel)"
+    == "2: event must be one of the allowed values"
+      + " (request, collect, return, exchange, cancel, withdraw)"
 }
 
 test "a request is refused if the requests' file couldn't hold its row" {

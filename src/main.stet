@@ -35,10 +35,13 @@ Options is cli.Cli {
 // The ways that a run can fail. Each one holds the message for the user.
 type Failure = stranded(Text) | bad_input(Text) | write_failed(Text)
 
+fn bad_line(file: cli.File, line: Int, problem: Str) -> Failure {
+  :bad_input("{file.path()}:{line}: {problem}")
+}
+
 fn read_input<T: Owned>(file: cli.File, parse: fn(Str) -> T fails BadLine) -> T {
-  path = file.path()
-  text = io.read_text(path) catch e { fail Failure.bad_input(e.unquoted()) }
-  parse(text) catch e { fail Failure.bad_input("{path}:{e.line}: {e.problem}") }
+  text = io.read_text(file.path()) catch e { fail Failure.bad_input(e.unquoted()) }
+  parse(text) catch e { fail bad_line(file, e.line, e.problem) }
 }
 
 fn load_file(edit desk: Desk, sheet: Sheet, file: cli.File) -> (Text, Layout) {
@@ -59,9 +62,15 @@ fn run(options: Options) {
   (courses, _) = load_file(edit desk, :courses, options.courses)
   (requests, request_layout) = load_file(edit desk, :requests, options.requests)
   (reservations, _) = load_file(edit desk, :reservations, options.reservations)
-  joined = match options.events {
+  changes = match options.events {
     some(file) => read_input(file, text => events.apply(edit desk, text, request_layout))
-    none => Set<Text>()
+    none => events.Changes {}
+  }
+
+  // This may still refuse a withdrawal, so nothing is printed before it.
+  allocation = allocator.allocate(desk) catch e {
+    file = options.events else panic("only an event withdraws a copy")
+    fail bad_line(file, changes.withdrawn[e.barcode], e.text())
   }
 
   for names in spellings.look_alikes(desk) {
@@ -69,7 +78,6 @@ fn run(options: Options) {
     print_message("warning: these look alike, but count as different editions: {quoted}")
   }
 
-  allocation = allocator.allocate(desk) catch e { fail Failure.bad_input(e.text()) }
   io.with_stdout(printer => printer(report.render(desk, allocation))) catch e {
     fail Failure.write_failed("the output is incomplete: {e.text()}")
   }
@@ -80,7 +88,7 @@ fn run(options: Options) {
       panic("it's this desk's allocation")
     }
 
-    saving.save(folder.path(), today.updated(after, joined)) catch e {
+    saving.save(folder.path(), today.updated(after, changes)) catch e {
       fail Failure.write_failed("{folder.text()} couldn't be saved: {e}")
     }
   }

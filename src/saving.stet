@@ -4,21 +4,23 @@ import error
 import file_trees
 import io
 import system
+import ./events { Changes }
 import ./sheets { BadRow }
 
 // The text of each file.
 pub data Files { copies: Text, courses: Text, requests: Text, reservations: Text }
 
-// Returns these files with the desk's requests and reservations. The students who `joined` the line
-// since the files were read get new rows.
-pub fn Files.updated(self, desk: Desk, joined: Set<Text>) -> Files fails BadRow {
+// Returns these files with the desk's requests and reservations, and without the withdrawn copies.
+// The students who joined the line since the files were read get new rows.
+pub fn Files.updated(self, desk: Desk, changes: Changes) -> Files fails BadRow {
   requests: List<List<Text>> = desk.requests.map((student, course) => [student, course])
   reservations: List<List<Text>> =
     desk.reservations.map((student, held) => [student, held.barcode, "{held.status.name}"])
   Files {
     ..self,
-    requests: sheets.rewrite(:requests, @requests, requests, joined),
-    reservations: sheets.rewrite(:reservations, @reservations, reservations, joined),
+    copies: sheets.without_copies(@copies, Set.of(changes.withdrawn.keys())),
+    requests: sheets.rewrite(:requests, @requests, requests, changes.joined),
+    reservations: sheets.rewrite(:reservations, @reservations, reservations, changes.joined),
   }
 }
 
@@ -45,7 +47,7 @@ pub fn save(folder: Path, files: Files) {
     if e.had_no_effect() { fail e }
 
     // If only the last sync failed, the folder is there, though a power cut could still lose it.
-    withdraw(folder, files) catch stuck {
+    take_back(folder, files) catch stuck {
       fail error.other("the disk failed, and what's there may have to be removed: {stuck}")
     }
 
@@ -54,7 +56,7 @@ pub fn save(folder: Path, files: Files) {
 }
 
 // Removes what a failed save left. A folder without these very files is someone else's.
-fn withdraw(folder: Path, files: Files) {
+fn take_back(folder: Path, files: Files) {
   for (name, text) in files.by_name() {
     found = io.read("{folder}/{name}") catch io.Error { reason: :missing, .. } { return }
     if found != text.bytes { return }

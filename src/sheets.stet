@@ -27,7 +27,7 @@ pub type Layout { columns: List<Text>, header: List<Text>, positions: List<Int> 
 // Adds a file's rows to the desk. A sheet may refer to those that come before it in `Sheet`.
 pub fn load(edit desk: Desk, sheet: Sheet, text: Str) -> ignorable Layout fails BadLine {
   columns = sheet.columns()
-  each_row(text, columns, (values, _) => {
+  each_row(text, columns, (values, _, _) => {
     for at, column in columns { _ = filled(values[at], column) }
     match sheet {
       :copies => desk.add_copy(values[0], values[1])
@@ -48,7 +48,7 @@ pub fn load(edit desk: Desk, sheet: Sheet, text: Str) -> ignorable Layout fails 
 // the extra cells that they have in `original`, unless they've `joined` the line since.
 pub fn rewrite(sheet: Sheet, original: Str, rows: [List<Text>], joined: Set<Text>) -> Text {
   var earlier = Map<Text, List<Text>>()
-  layout = each_row(original, sheet.columns(), (values, cells) => {
+  layout = each_row(original, sheet.columns(), (values, cells, _) => {
     if not joined.has(values[0]) { earlier[values[0]] = cells }
   }) catch _ {
     panic("the file has already been loaded")
@@ -68,7 +68,7 @@ pub fn without_copies(original: Str, barcodes: Set<Text>) -> Text {
 
   if barcodes.is_empty() { return original }
   var rows = ""
-  layout = each_row(original, Sheet.copies.columns(), (values, cells) => {
+  layout = each_row(original, Sheet.copies.columns(), (values, cells, _) => {
     if not barcodes.has(values[0]) { csv.add_exact_row(edit rows, cells, ',', :lf) }
   }) catch _ {
     panic("the file has already been loaded")
@@ -84,9 +84,9 @@ fn start_file(original: Str, layout: Layout) -> Text {
   text
 }
 
-// Passes on each row's values in the order of `columns`, and then all of its cells as they're
-// written. A failure gets that row's line.
-pub fn each_row<E: Shown>(text: Str, columns: [Text], add: fn([Str], [Text]) fails E) -> Layout
+// Passes on each row's values in the order of `columns`, all of its cells as they're written, and
+// its line. A failure gets that line.
+pub fn each_row<E: Shown>(text: Str, columns: [Text], add: fn([Str], [Text], Int) fails E) -> Layout
     fails BadLine {
   strict = csv.repair(text, ',', csv.Leniency { trim_around_quotes: true })
 
@@ -106,7 +106,9 @@ pub fn each_row<E: Shown>(text: Str, columns: [Text], add: fn([Str], [Text]) fai
     }
 
     values = positions.map(at => unpadded(reader.row[at]))
-    add(values, reader.row) catch e { fail BadLine { line: reader.line, problem: "{e}" } }
+    add(values, reader.row, reader.line) catch e {
+      fail BadLine { line: reader.line, problem: "{e}" }
+    }
   }
 
   Layout { columns, header, positions }

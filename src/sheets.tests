@@ -304,7 +304,7 @@ fn quoted_row(cells: [Text]) -> Text {
 
 fn read_rows(sheet: Sheet, text: Str) -> Rows {
   var rows = Rows()
-  layout = each_row(text, sheet.columns(), (_, cells) => rows.push(cells))
+  layout = each_row(text, sheet.columns(), (_, cells, _) => rows.push(cells))
   [layout.header] + rows
 }
 
