@@ -3,6 +3,7 @@
 
 An optional argument sets the number of students.
 """
+import collections
 import os
 import random
 import re
@@ -140,9 +141,9 @@ def tangled_campus():
     assert len(reservations) < served < STUDENTS and moved > 0
 
 
-def draw_changed_campus(rng):
+def draw_changed_campus(rng, share_with_copies=1):
     """Most copies are promised, and then a quarter of the courses change their lists."""
-    copies, courses, requests, reservations = draw_campus(rng, 1)
+    copies, courses, requests, reservations = draw_campus(rng, share_with_copies)
     editions = sorted(set(copies.values()))
     for course in rng.sample(list(courses), len(courses) // 4):
         courses[course] = rng.sample(editions, rng.randint(1, 5))
@@ -197,11 +198,42 @@ def busy_day(shape, rng, copies, courses, requests, reservations):
     by_hand = execute(f"{shape}, edited by hand", copies, courses, requests, reservations)
     assert today.returncode in (0, 1)
     assert (today.returncode, today.stdout, today.stderr) == (by_hand.returncode, by_hand.stdout, by_hand.stderr)
+    check_next_day(shape, today)
 
+
+def check_next_day(shape, today):
     tomorrow = launch(f"{shape}, the next day", [f"{shape}/{name}" for name in NAMES])
     assigned, _, *rest = today.stdout.split("\n\n")
     kept = re.sub(r" (new|moved)$", " kept", assigned, flags=re.MULTILINE)
     assert (tomorrow.returncode, tomorrow.stdout) == (today.returncode, "\n\n".join([kept, "Moves: 0", *rest]))
+
+
+def flood(shape, rng, copies, courses, requests, reservations):
+    """Each edition loses as many copies as it has free, whether they're reserved or not."""
+    holders = {barcode: student for student, (barcode, _) in reservations.items()}
+    spare = collections.Counter(edition for barcode, edition in copies.items() if barcode not in holders)
+    events, stock = [], dict(copies)
+    for barcode in rng.sample(list(copies), len(copies)):
+        edition, holder = copies[barcode], holders.get(barcode)
+        if holder and (reservations[holder][1] == "collected" or edition not in courses[requests[holder]]):
+            continue
+        if spare[edition]:
+            spare[edition] -= 1
+            del stock[barcode]
+            events.append(("withdraw", "", barcode, ""))
+
+    write_records(copies, courses, requests, reservations)
+    write_csv("events.csv", "event,student,barcode,course", events)
+    today = launch(f"{shape}, with {len(events)} withdrawals", [*NAMES, "--events", "events.csv", "--save", shape])
+    assert today.returncode == int("Stranded" in today.stdout), today.stderr
+    assigned, _, _, *stranded = map(rows_of, today.stdout.split("\n\n"))
+    held = {row[0]: row[1] for rows in [assigned, *stranded] for row in rows}
+    assert all(barcode in stock for barcode in held.values())
+    assert all(student in held for student in reservations)
+    with open(f"{shape}/copies.csv") as file:
+        assert file.read().splitlines()[1:] == [",".join(row) for row in stock.items()]
+
+    check_next_day(shape, today)
 
 
 one_long_chain()
@@ -211,3 +243,5 @@ changed_campus()
 long_dead_end()
 busy_day("busy campus", random.Random(3), *draw_campus(random.Random(1), 0.6))
 busy_day("busy changed campus", random.Random(4), *draw_changed_campus(random.Random(2)))
+flood("flooded campus", random.Random(5), *draw_campus(random.Random(1), 0.6))
+flood("flooded changed campus", random.Random(6), *draw_changed_campus(random.Random(2), 0.6))
