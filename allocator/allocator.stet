@@ -41,6 +41,7 @@ pub data Move { from: Text, to: Text }
 // It only fails if a reserved copy has been withdrawn, and no reshuffle can replace it.
 pub fn allocate(records: Desk) -> Allocation fails NoReplacement {
   claim fails == rules.breaks_a_promise(records)
+  claim if stocks_every_reservation(records) { succeeds }
   claim if succeeds { keeps_every_rule(records.without(result.stranded), result) }
   claim if succeeds { rules.is_in_request_order(records, result.stranded) }
   claim if succeeds {
@@ -74,10 +75,13 @@ pub fn allocate(records: Desk) -> Allocation fails NoReplacement {
   claim never panics except [network.out_of_ids]
   claim terminates
 
+  proof own_copies_break_no_promise(records)
+
   // This goes first, since the planner replaces copies faster than the search for the stranded.
   if allocate_to_all(records) is some(allocation) {
     proof covers_the_whole_desk(records, records, allocation)
     proof everyone_can_be_recorded(records, allocation)
+    proof breaks_no_promise(records, allocation)
     return allocation
   }
 
@@ -91,6 +95,7 @@ pub fn allocate(records: Desk) -> Allocation fails NoReplacement {
   answer = Allocation { ..allocation, stranded }
   proof covers_the_whole_desk(records, others, answer)
   proof everyone_can_be_recorded(records, answer)
+  proof breaks_no_promise(records, answer)
   answer
 }
 
@@ -99,13 +104,14 @@ pub fn allocate(records: Desk) -> Allocation fails NoReplacement {
 pub fn records_after(records: Desk, allocation: Allocation) -> Desk fails BadRecord {
   claim if can_be_recorded(records, allocation) { succeeds }
   claim if succeeds { stands_after(records, allocation, result) }
+  claim if succeeds { stocks_every_reservation(result) }  // Nobody is sent for a withdrawn copy.
   claim if succeeds {
     rules.is_in_request_order(records, result.reservations.keys())
   }
 
   var after = records.without_reservations()
   for student, _ in records.requests {
-    invariant has_same_requests(records, after)
+    invariant has_same_requests(records, after), stocks_every_reservation(after)
     invariant every other: Text {
       after.reservations.get(other)
         == if _rest.has(other) { none } else { reservation_after(records, allocation, other) }

@@ -22,12 +22,13 @@ type Copies = Map<Text, Text?>
 // Returns an acceptable copy for each holder who isn't stranded. That shows that they can all have
 // one, but it isn't their final copy, since it takes no account of newcomers or of needless moves.
 pub fn keep_promises(desk: Desk) -> Map<Text, Text> fails NoReplacement {
-  claim fails == rules.breaks_a_promise(desk)
+  claim if fails { rules.breaks_a_promise(desk) }
   claim if succeeds { strands_the_rest(desk, result) }
   claim if succeeds {
     every student, _ in desk.reservations {
       result.has(student)
         or (not rules.holds_acceptable_copy(desk, student)
+          and not holds_withdrawn_copy(desk, student)
           and rules.is_irreplaceable(desk, result.keys(), student))
     }
   }
@@ -38,13 +39,18 @@ pub fn keep_promises(desk: Desk) -> Map<Text, Text> fails NoReplacement {
   copies = list_copies(desk)
   var held = starting_holdings(desk, copies)
   replace_withdrawn(desk, copies, edit held)
-  spec var replaced: [Text] = []
+  spec var replaced: [Text] = holders_of_withdrawn(desk)
   for student, _ in desk.requests {
-    invariant models(desk, held), held.meets_needs(), held.has_true_zones()
-    invariant has_needs(desk, held, replaced)
+    invariant models(desk, copies, held), held.meets_needs(), held.has_true_zones()
+    invariant has_needs(desk, copies, held, replaced)
     invariant every earlier in replaced {
       is_movable_misfit(desk, earlier)
-        and rules.turn(desk, earlier) < desk.requests.size - _rest.size()
+        and (holds_withdrawn_copy(desk, earlier)
+          or rules.turn(desk, earlier) < desk.requests.size - _rest.size())
+    }
+
+    invariant every name, _ in desk.reservations {
+      if holds_withdrawn_copy(desk, name) { replaced.has(name) }
     }
 
     invariant every earlier, _ in desk.reservations {
@@ -67,7 +73,7 @@ pub fn keep_promises(desk: Desk) -> Map<Text, Text> fails NoReplacement {
     prove if held.needs[holder] is :acceptable_or_own(_) {
       rules.is_irreplaceable(desk, earlier_replaced, student)
     } by {
-      ruled_out_is_irreplaceable(desk, before, earlier_replaced, student)
+      ruled_out_is_irreplaceable(desk, copies, before, earlier_replaced, student)
     }
 
     proof still_irreplaceable(desk, earlier_replaced, replaced)
@@ -75,7 +81,7 @@ pub fn keep_promises(desk: Desk) -> Map<Text, Text> fails NoReplacement {
 
   held.restore_own_copies()
   kept = acceptable_copies(desk, copies, held)
-  proof keeps_the_replaced(desk, held, replaced, kept)
+  proof keeps_the_replaced(desk, copies, held, replaced, kept)
   proof still_irreplaceable(desk, replaced, kept.keys())
 
   kept
@@ -97,20 +103,39 @@ pub spec fn strands_the_rest(desk: Desk, kept: Map<Text, Text>) -> Bool {
 
 // The holders of withdrawn copies go first, since they have no copy to be stranded with.
 fn replace_withdrawn(desk: Desk, copies: Copies, edit held: Holdings) fails NoReplacement {
+  proved require models(desk, copies, held), held.meets_needs(), held.has_true_zones()
+  proved require has_needs(desk, copies, held, [])
+  claim models(desk, copies, held), held.meets_needs(), held.has_true_zones()
+  claim if succeeds { has_needs(desk, copies, held, holders_of_withdrawn(desk)) }
+  claim if fails { rules.breaks_a_promise(desk) }
+  claim never panics
+  claim terminates
+
+  spec var replaced: [Text] = []
   for student, _ in desk.requests {
+    invariant models(desk, copies, held), held.meets_needs(), held.has_true_zones()
+    invariant has_needs(desk, copies, held, replaced)
+    invariant every name: Text {
+      replaced.has(name) == (holds_withdrawn_copy(desk, name) and not _rest.has(name))
+    }
+
     reservation = desk.reservations.get(student) else continue
     if desk.copies.has(reservation.barcode) { continue }
     holder = number(copies, reservation.barcode)
+    spec before = held
     held.replace(holder)
     if held.needs[holder] is :acceptable_or_own(_) {
+      proof ruled_out_is_irreplaceable(desk, copies, before, replaced, student)
       fail NoReplacement { student, barcode: reservation.barcode }
     }
+
+    spec replaced = replaced + [student]
   }
 }
 
 fn acceptable_copies(desk: Desk, copies: Copies, held: Holdings) -> Map<Text, Text> {
   proved require held.needs.size == copies.size
-  claim lists_acceptable_copies(desk, held, result)
+  claim lists_acceptable_copies(desk, copies, held, result)
 
   var kept = Map<Text, Text>()
   for student, reservation in desk.reservations {
@@ -122,6 +147,8 @@ fn acceptable_copies(desk: Desk, copies: Copies, held: Holdings) -> Map<Text, Te
 }
 
 fn list_copies(desk: Desk) -> Copies {
+  claim lists_every_copy(desk, result)
+
   var copies = Copies()
   for barcode, edition in desk.copies { copies[barcode] = edition }
   for _, held in desk.reservations {
@@ -132,8 +159,9 @@ fn list_copies(desk: Desk) -> Copies {
 }
 
 fn starting_holdings(desk: Desk, copies: Copies) -> Holdings {
-  claim models(desk, result), result.meets_needs(), result.has_true_zones()
-  claim has_needs(desk, result, [])
+  proved require lists_every_copy(desk, copies)
+  claim models(desk, copies, result), result.meets_needs(), result.has_true_zones()
+  claim has_needs(desk, copies, result, [])
   claim never panics
 
   var editions = Map<Text?, ()>(), edition_of = List<Int>()
@@ -142,14 +170,14 @@ fn starting_holdings(desk: Desk, copies: Copies) -> Holdings {
   accepted = desk.courses.map((_, names) => names.filter_map(name => editions.position(name)))
   prove every course, listed in accepted {
     every at, known in edition_of {
-      listed.has(known) == desk.courses.value_at(course).has(desk.copies.value_at(at))
+      listed.has(known) == accepts(desk.courses.value_at(course), copies.value_at(at))
     }
   }
 
   var needs = List.filled(copies.size, Need.anything)
   for student, reservation in desk.reservations {
     invariant every done, _ in desk.reservations {
-      _rest.has(done) or needs[own_number(desk, done)] == need_of(desk, [], done)
+      _rest.has(done) or needs[own_number(desk, copies, done)] == need_of(desk, [], done)
     }
 
     needs[number(copies, reservation.barcode)] = starting_need(desk, student)

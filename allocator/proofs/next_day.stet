@@ -67,6 +67,7 @@ spec fn covers_everyone(records: Desk, allocation: Allocation) -> Bool {
     and (every student, held in records.reservations {
       if allocation.stranded.has(student) {
         not allocation.assignments.has(student)
+          and records.copies.has(held.barcode)
           and not rules.is_given(allocation.assignments, held.barcode)
       } else {
         allocation.assignments.get(student) is some(barcode)
@@ -84,6 +85,10 @@ spec fn covers_everyone(records: Desk, allocation: Allocation) -> Bool {
 proof fn covers_the_whole_desk(records: Desk, others: Desk, allocation: Allocation) {
   require lacks_the_stranded(records, allocation.stranded, others)
   require rules.is_allowed(others, allocation.assignments)
+  require every student, held in records.reservations {
+    if allocation.stranded.has(student) { records.copies.has(held.barcode) }
+  }
+
   require lists_the_waiting(others, allocation.assignments, allocation.waiting)
   claim covers_everyone(records, allocation)
 }
@@ -91,6 +96,25 @@ proof fn covers_the_whole_desk(records: Desk, others: Desk, allocation: Allocati
 proof fn everyone_can_be_recorded(records: Desk, allocation: Allocation) {
   require covers_everyone(records, allocation)
   claim can_be_recorded(records, allocation)
+}
+
+proof fn breaks_no_promise(records: Desk, allocation: Allocation) {
+  require covers_everyone(records, allocation)
+  claim not rules.breaks_a_promise(records)
+
+  prove rules.is_tolerable(records, copies_held(records, allocation.assignments))
+}
+
+// So records with no withdrawal, and those after any allocation, can always be allocated.
+proof fn own_copies_break_no_promise(records: Desk) {
+  claim if stocks_every_reservation(records) { not rules.breaks_a_promise(records) }
+
+  own = copies_held(records, Map())
+  prove if stocks_every_reservation(records) { rules.is_tolerable(records, own) }
+}
+
+spec fn stocks_every_reservation(records: Desk) -> Bool {
+  every _, held in records.reservations { records.copies.has(held.barcode) }
 }
 
 spec fn lacks_the_stranded(records: Desk, stranded: [Text], others: Desk) -> Bool {

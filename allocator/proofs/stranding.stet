@@ -2,9 +2,9 @@
 
 part of stranding
 
-spec fn own_number(desk: Desk, student: Str) -> Int {
+spec fn own_number(desk: Desk, copies: Copies, student: Str) -> Int {
   reservation = desk.reservations.get(student) else return -1
-  desk.copies.position(reservation.barcode) else -1
+  copies.position(reservation.barcode) else -1
 }
 
 spec fn course_number(desk: Desk, student: Str) -> Int {
@@ -19,13 +19,32 @@ spec fn is_movable_misfit(desk: Desk, student: Str) -> Bool {
     and not rules.holds_acceptable_copy(desk, student)
 }
 
+spec fn holds_withdrawn_copy(desk: Desk, student: Str) -> Bool {
+  desk.reservations.get(student) is some(held) and not desk.copies.has(held.barcode)
+}
+
+spec fn holders_of_withdrawn(desk: Desk) -> [Text] {
+  desk.requests.keys().filter(student => holds_withdrawn_copy(desk, student))
+}
+
+spec fn lists_every_copy(desk: Desk, copies: Copies) -> Bool {
+  (every barcode, _ in desk.copies { copies.has(barcode) })
+    and (every _, held in desk.reservations { copies.has(held.barcode) })
+    and every barcode, edition in copies { edition == desk.copies.get(barcode) }
+}
+
+spec fn accepts(editions: [Text], edition: Text?) -> Bool {
+  edition is some(name) and editions.has(name)
+}
+
 // Each course accepts the same copies in both.
-spec fn models(desk: Desk, held: Holdings) -> Bool {
-  held.edition_of.size == desk.copies.size
+spec fn models(desk: Desk, copies: Copies, held: Holdings) -> Bool {
+  lists_every_copy(desk, copies)
+    and held.edition_of.size == copies.size
     and held.accepted.size == desk.courses.size
     and every course, listed in held.accepted {
       every at, edition in held.edition_of {
-        listed.has(edition) == desk.courses.value_at(course).has(desk.copies.value_at(at))
+        listed.has(edition) == accepts(desk.courses.value_at(course), copies.value_at(at))
       }
     }
 }
@@ -41,42 +60,61 @@ spec fn need_of(desk: Desk, replaced: [Text], student: Str) -> Need {
 }
 
 // Each student with a reservation has their need, and every other holder is a stand-in.
-spec fn has_needs(desk: Desk, held: Holdings, replaced: [Text]) -> Bool {
-  held.needs.size == desk.copies.size
+spec fn has_needs(desk: Desk, copies: Copies, held: Holdings, replaced: [Text]) -> Bool {
+  held.needs.size == copies.size
     and (every student, _ in desk.reservations {
-      held.needs.get(own_number(desk, student)) == need_of(desk, replaced, student)
+      held.needs.get(own_number(desk, copies, student)) == need_of(desk, replaced, student)
     })
     and every at, need in held.needs {
       need is :anything
-        or any _, promise in desk.reservations { promise.barcode == desk.copies.key_at(at) }
+        or any _, promise in desk.reservations { promise.barcode == copies.key_at(at) }
     }
 }
 
-spec fn lists_acceptable_copies(desk: Desk, held: Holdings, kept: Map<Text, Text>) -> Bool {
+spec fn lists_acceptable_copies(
+  desk: Desk,
+  copies: Copies,
+  held: Holdings,
+  kept: Map<Text, Text>,
+) -> Bool {
   (every student, _ in kept { desk.reservations.has(student) })
     and every student, _ in desk.reservations {
-      barcode = desk.copies.key_at(held.copy_of[own_number(desk, student)])
+      barcode = copies.key_at(held.copy_of[own_number(desk, copies, student)])
       kept.get(student)
         == if rules.is_acceptable(desk, student, barcode) { some(barcode) } else { none }
     }
 }
 
 // The number of the copy that an arrangement gives to this holder, or -1 for a stand-in.
-spec fn number_given(desk: Desk, arrangement: Map<Text, Text>, holder: Int) -> Int {
-  entry = desk.reservations.entry_list().first_where(entry => own_number(desk, entry.key) == holder)
+spec fn number_given(desk: Desk, copies: Copies, arrangement: Map<Text, Text>, holder: Int) -> Int {
+  entry = desk.reservations.entry_list()
+      .first_where(entry => own_number(desk, copies, entry.key) == holder)
     else return -1
   barcode = arrangement.get(entry.key) else return -1
-  desk.copies.position(barcode) else -1
+  copies.position(barcode) else -1
 }
 
-proof fn ruled_out_is_irreplaceable(desk: Desk, held: Holdings, replaced: [Text], student: Text) {
-  require models(desk, held), has_needs(desk, held, replaced), desk.reservations.has(student)
+proof fn ruled_out_is_irreplaceable(
+  desk: Desk,
+  copies: Copies,
+  held: Holdings,
+  replaced: [Text],
+  student: Text,
+) {
+  require models(desk, copies, held),
+    has_needs(desk, copies, held, replaced),
+    desk.reservations.has(student)
   require every earlier in replaced {
-    desk.reservations.has(earlier) and rules.turn(desk, earlier) < rules.turn(desk, student)
+    holds_withdrawn_copy(desk, earlier)
+      or (desk.reservations.has(earlier) and rules.turn(desk, earlier) < rules.turn(desk, student))
   }
 
-  require held.rules_out(own_number(desk, student), course_number(desk, student))
+  require held.rules_out(own_number(desk, copies, student), course_number(desk, student))
   claim rules.is_irreplaceable(desk, replaced, student)
+  claim if holds_withdrawn_copy(desk, student)
+      and every earlier in replaced { holds_withdrawn_copy(desk, earlier) } {
+    rules.breaks_a_promise(desk)
+  }
 
   prove every other: Map<Text, Text> {
     if rules.is_tolerable(desk, other)
@@ -84,10 +122,11 @@ proof fn ruled_out_is_irreplaceable(desk: Desk, held: Holdings, replaced: [Text]
       not rules.gets_acceptable_copy(desk, other, student)
     }
   } by {
-    numbers = range_list(0, held.needs.size).map(holder => number_given(desk, other, holder))
+    numbers =
+      range_list(0, held.needs.size).map(holder => number_given(desk, copies, other, holder))
     prove every name, _ in desk.reservations {
       other.get(name) is some(barcode)
-        and desk.copies.position(barcode) == numbers[own_number(desk, name)]
+        and copies.position(barcode) == numbers[own_number(desk, copies, name)]
     }
 
     prove held.fits(numbers)
@@ -104,13 +143,19 @@ pub proof fn still_irreplaceable(desk: Desk, served: [Text], more: [Text]) {
   }
 }
 
-proof fn keeps_the_replaced(desk: Desk, held: Holdings, replaced: [Text], kept: Map<Text, Text>) {
-  require models(desk, held), held.meets_needs(), has_needs(desk, held, replaced)
+proof fn keeps_the_replaced(
+  desk: Desk,
+  copies: Copies,
+  held: Holdings,
+  replaced: [Text],
+  kept: Map<Text, Text>,
+) {
+  require models(desk, copies, held), held.meets_needs(), has_needs(desk, copies, held, replaced)
   require every holder, at in held.copy_of {
     at == holder or held.edition_of[at] != held.edition_of[holder]
   }
 
-  require lists_acceptable_copies(desk, held, kept)
+  require lists_acceptable_copies(desk, copies, held, kept)
   require every student in replaced { is_movable_misfit(desk, student) }
   claim strands_the_rest(desk, kept)
   claim every student, _ in desk.reservations {
@@ -118,7 +163,7 @@ proof fn keeps_the_replaced(desk: Desk, held: Holdings, replaced: [Text], kept: 
   }
 
   prove every student, _ in desk.reservations {
-    holder = own_number(desk, student)
+    holder = own_number(desk, copies, student)
     held.allows(holder, held.edition_held(holder))
       and if desk.has_collected(student) or not kept.has(student) { held.copy_of[holder] == holder }
   }
