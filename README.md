@@ -84,14 +84,17 @@ The events file has all four of those columns. An event ignores the cells that i
 | Event | Needs | What happens | It's refused |
 |-|-|-|-|
 | `request` | student, course | They join the back of the line. | as a row of the requests would be |
-| `collect` | student, barcode | They take home the copy that's reserved for them on file, even an unacceptable one. | for any other copy, or if it's already collected |
+| `collect` | student, barcode | They take home the copy that's reserved for them on file, even an unacceptable one. | for any other copy, or if it's already collected or withdrawn |
 | `return` | barcode | The copy is free, and its student's request and reservation end. They may ask again. | if the copy isn't collected, or the row names a student who doesn't hold it |
 | `exchange` | barcode | The copy is reserved for its student again, who keeps their place. It's replaced if it's unacceptable and the usual rules allow. | as a return is |
 | `cancel` | student | Their request ends, with any uncollected reservation. | if they have no request, or have collected a copy |
+| `withdraw` | barcode | A damaged or lost copy leaves the stock. If it was reserved, its student keeps their place, and the report shows an ordinary move to another copy. | if the desk doesn't own the copy or has already withdrawn it, if it's collected, or if it's reserved and no reshuffle can replace it |
+
+A withdrawal never costs a student the book that they were promised. Their copy is replaced ahead of newcomers and of those who hold a dropped edition. Whether it can be is judged after all of the events, so a later `return` or `cancel` can make room. To withdraw a collected copy, record a `return` first, or an `exchange` if its student still wants a book.
 
 A refused event is bad input, and nothing is reported or saved. So is a `--save` name that anything already has.
 
-The saved requests are those left after the events, in order. The saved reservations are the assignments and the stranded students' copies, in request order. Each file keeps its columns, and a student's row keeps its extra cells for as long as that request or reservation lasts. The folder is saved after the whole report has been printed, even if someone is stranded, and appears whole or not at all. After an exit with 3, don't act on the report until a run has saved it.
+The saved copies leave out the withdrawn ones' rows, and the courses stay as they were. The saved requests are those left after the events, in order. The saved reservations are the assignments and the stranded students' copies, in request order. Each file keeps its columns, and a student's row keeps its extra cells for as long as that request or reservation lasts. The folder is saved after the whole report has been printed, even if someone is stranded, and appears whole or not at all. After an exit with 3, don't act on the report until a run has saved it.
 
 ## The library
 
@@ -128,22 +131,28 @@ fn main() {
 }
 ```
 
-The `add_` methods fail with a `BadRecord` for a duplicate or an unknown name. `allocate` doesn't fail, so look at `stranded`: those students still hold their copies, but aren't in `assignments`.
+The `add_` methods fail with a `BadRecord` for a duplicate or an unknown name. `allocate` doesn't fail when students are stranded, so look at `stranded`: they still hold their copies, but aren't in `assignments`.
 
-`records_after` returns the records as they stand after an allocation. A `Counter` has the five events, as `request`, `collect`, `return_copy`, `exchange` and `cancel`. A refused request fails with a `BadRecord`, and any other refused event with a `BadEvent`. `desk()` copies the records, so call it after a day's events and not after each one.
+`records_after` returns the records as they stand after an allocation. A `Counter` has the six events, as `request`, `collect`, `return_copy`, `exchange`, `cancel` and `withdraw`. A refused request fails with a `BadRecord`, and any other refused event with a `BadEvent`. `desk()` copies the records, so call it after a day's events and not after each one.
+
+After `withdraw`, a reservation for that copy stays in the records until an allocation moves it, though the copy is gone from `copies`. If no reshuffle can replace it, `allocate` fails with a `NoReplacement`, which has the student and the barcode. That's its only failure. Apply more events and try again, or start a new `Counter` from the earlier `Desk` and leave that withdrawal out.
 
 ## How sure it is
 
-The proofs cover the library, from the calls that fill a `Desk` to the answer that `allocate` returns and the records after it. Of the command, they cover only this: it calls for a save only after its call to print the report has succeeded, and writes files in no other way.
+The proofs cover the library, from the calls that fill a `Desk` to the answer that `allocate` returns and the records after it. Of the command, they cover only this: it calls for a save only after its call to print the report has succeeded, it writes files in no other way, and leaving no rows out of the copies' text leaves it as it was.
 
 **Proved of a `Desk`.**
 - It starts empty. Each copy, edition, request and reservation is stored as given, after the earlier ones, which stay as they were. Accepting an edition again changes nothing.
 - A record is refused only if it repeats a barcode or a student, names something unknown, or promises a copy that's already promised. Such a record is always refused, and changes nothing.
 
 **Proved of a `Counter`,** for calls that return.
-- It starts with the desk's records and their order, and `desk()` returns the records that it has, in the line's order.
-- Each event does what the table above says, and is refused in just the cases there. For a request, those are a second request and an unknown course.
-- An event changes only its own student's records, and everyone else keeps their order in the line. A refused event changes nothing.
+- It starts with the desk's records and their order, and `desk()` returns the records that it has, in the line's order. Just the withdrawn copies are left out, and the others keep their order.
+- Each event does what the table above says, and is refused in just the cases there. For a request, those are a second request and an unknown course. Replacing a withdrawn copy, or finding that it can't be, is left to `allocate`.
+- A withdrawal changes only the stock, and no event brings that copy back. Any other event changes only its own student's records, and everyone else keeps their order in the line. A refused event changes nothing.
+
+**Proved of withdrawn copies.**
+- Nobody is assigned one or stranded with one, and the records after an allocation have no reservation for one.
+- `allocate` fails exactly when no arrangement leaves collected copies where they are, and gives every holder an acceptable copy or their own, without using a withdrawn one. So it never fails if every promised copy is in stock.
 
 **Proved of every allocation,** on the records without the stranded students and their copies. All other records stay as they were, in their order.
 - Everyone who was promised a book has one, and a collected copy stays with its student.
@@ -164,7 +173,7 @@ The proofs cover the library, from the calls that fill a `Desk` to the answer th
 - The copies, courses and requests are as they were. Each assigned student has their assigned copy, as reserved unless they've collected it, and a stranded student's reservation is as it was. Nobody else has one, and they're in request order.
 - Allocated again, those records have the same students served, waiting and stranded.
 
-**Proved of the search.** `allocate` always ends with an allocation. It never panics, unless its search needs over 2^32 nodes. It uses one for each course and each edition, though that count isn't proved. Running out of memory isn't covered, and nor is how long it takes. It still audits each answer as it runs, and that audit is proved to pass.
+**Proved of the search.** `allocate` always ends, with an allocation or that one failure. It never panics, unless its search needs over 2^32 nodes. It uses one for each course and each edition, though that count isn't proved. Running out of memory isn't covered, and nor is how long it takes. It still audits each answer as it runs, and that audit is proved to pass.
 
 **Only tested.**
 - That it moves the fewest reservations. This is compared with brute force on small desks, and with a slow model on larger ones.
@@ -172,10 +181,11 @@ The proofs cover the library, from the calls that fill a `Desk` to the answer th
 - That the others get the very same copies as they would if the stranded students and their copies had never been on file.
 - That the same input gives the same answer.
 - That the records after an allocation, allocated again, give everyone the very same copy, with no moves.
-- Which `BadRecord` or `BadEvent` a refusal gets, and the wording of every message.
-- The rest of the command: reading the files and the events, the warnings, printing the report, what's written in the saved files and the exit codes.
+- Which `BadRecord` or `BadEvent` a refusal gets, which student a `NoReplacement` names, and the wording of every message.
+- The rest of the command: reading the files and the events, the warnings, printing the report, what's written in the saved files, including that a withdrawn copy's row is left out, and the exit codes.
 - That saved files load. Each row is also checked as it's written, and the save fails if one would look like a header or like several rows.
 - That a save which fails or is killed leaves no four files in its folder. This is simulated with kills, power cuts and disk errors. If the disk fails at the last step and then won't let the files be removed, the message says so.
 - Speed. 50,000 students take about a second or less, if each course accepts a few editions. A million, in courses that overlap at random, take about a minute and 750 MB. The time also grows with the editions that a course accepts: 50,000 students in one course took 3 seconds with 2,000 editions, and over a minute with 50,000.
 - Speed when students are stranded. 50,000 students, of whom about 10,000 hold unacceptable copies after 500 courses changed their lists, take about half a second, and up to 3 seconds if no copy is free. The time grows with those holders times the promised copies: 400,000 students who all had to exchange editions took 47 seconds.
 - Speed with events. 50,000 students and 50,000 events, with a save, take about a quarter of a second. An event takes constant time, so the slow cases are the two above.
+- Speed with withdrawals. 50,000 students and 20,000 withdrawals, with a save, take under a second. If anyone is stranded, the holders of withdrawn copies add to that slow case: 400,000 students and 170,000 withdrawals then took 36 seconds, and otherwise 3.
