@@ -139,22 +139,24 @@ After `withdraw`, a reservation for that copy stays in the records until an allo
 
 ## How sure it is
 
-The proofs cover the library, from the calls that fill a `Desk` to the answer that `allocate` returns and the records after it. Of the command, they cover only this: it calls for a save only after its call to print the report has succeeded, it writes files in no other way, and leaving no rows out of the copies' text leaves it as it was.
+The proofs cover the library, from the calls that fill a `Desk` to the answer that `allocate` returns and the records after it. The command is proved to save only after its printing has succeeded, and to write files in no other way. That it reads the files correctly, and prints and saves the library's answer faithfully, is only tested.
+
+A *holder* is a student who has a reservation, collected or not. An *arrangement* is any way to give out the copies, with at most one student for each.
 
 **Proved of a `Desk`.**
 - It starts empty. Each copy, edition, request and reservation is stored as given, after the earlier ones, which stay as they were. Accepting an edition again changes nothing.
 - A record is refused only if it repeats a barcode or a student, names something unknown, or promises a copy that's already promised. Such a record is always refused, and changes nothing.
 
-**Proved of a `Counter`,** for calls that return.
-- It starts with the desk's records and their order, and `desk()` returns the records that it has, in the line's order. Just the withdrawn copies are left out, and the others keep their order.
-- Each event does what the table above says, and is refused in just the cases there. For a request, those are a second request and an unknown course. Replacing a withdrawn copy, or finding that it can't be, is left to `allocate`.
+**Proved of a `Counter`.**
+- It starts with the desk's records, and `desk()` returns them as the events have left them. The requests are in the line's order, though the reservations may be in any. Just the withdrawn copies are left out, and the others keep their order.
+- Each event does what the table above says, and is refused in just the cases there. For a request, those are a second request and an unknown course. Replacing a withdrawn or exchanged copy, or finding that it can't be, is left to `allocate`.
 - A withdrawal changes only the stock, and no event brings that copy back. Any other event changes only its own student's records, and everyone else keeps their order in the line. A refused event changes nothing.
 
 **Proved of withdrawn copies.**
 - Nobody is assigned one or stranded with one, and the records after an allocation have no reservation for one.
-- `allocate` fails exactly when no arrangement leaves collected copies where they are, and gives every holder an acceptable copy or their own, without using a withdrawn one. So it never fails if every promised copy is in stock.
+- `allocate` succeeds if the copies still in stock can give every holder an acceptable copy or their own, without moving a collected one. Otherwise it fails. So it never fails if every promised copy is in stock.
 
-**Proved of every allocation,** on the records without the stranded students and their copies. All other records stay as they were, in their order.
+**Proved of every allocation,** leaving aside the stranded students and their copies.
 - Everyone who was promised a book has one, and a collected copy stays with its student.
 - Each copy that's assigned is the desk's, is in an edition that the student's course accepts, and goes to only one student.
 - No other arrangement that keeps those rules serves more students.
@@ -162,13 +164,13 @@ The proofs cover the library, from the calls that fill a `Desk` to the answer th
 - The moves are exactly the reservations whose copy changed, and those waiting are exactly the students who asked and got none.
 - The assignments, the moves and those waiting are each in request order, with nobody listed twice.
 
-**Proved of who is stranded.**
+**Proved of who is stranded,** whenever `allocate` succeeds.
 - Each holder is either assigned an acceptable copy or listed as stranded, never both. The list is in request order, with nobody on it twice.
 - A stranded student holds a copy that their course doesn't accept, and that copy is assigned to nobody.
-- No arrangement gives a stranded student an acceptable copy, while the earlier holders who aren't stranded have one too, every other holder has one or their own, and collected copies stay put.
-- Nobody is stranded exactly when some arrangement gives every holder an acceptable copy and leaves collected copies where they are.
+- Any arrangement that gave a stranded student an acceptable copy would move a collected copy, leave some holder with neither an acceptable copy nor their own, or strand a holder who asked earlier and is now served.
+- If every holder can have an acceptable copy without moving a collected one, nobody is stranded. Otherwise someone is.
 
-**Proved of the records after an allocation,** for calls that return.
+**Proved of the records after an allocation.**
 - `records_after` never refuses what `allocate` returned for the same records.
 - The copies, courses and requests are as they were. Each assigned student has their assigned copy, as reserved unless they've collected it, and a stranded student's reservation is as it was. Nobody else has one, and they're in request order.
 - Allocated again, those records have the same students served, waiting and stranded.
@@ -181,8 +183,9 @@ The proofs cover the library, from the calls that fill a `Desk` to the answer th
 - That the others get the very same copies as they would if the stranded students and their copies had never been on file.
 - That the same input gives the same answer.
 - That the records after an allocation, allocated again, give everyone the very same copy, with no moves.
-- Which `BadRecord` or `BadEvent` a refusal gets, which student a `NoReplacement` names, and the wording of every message.
-- The rest of the command: reading the files and the events, the warnings, printing the report, what's written in the saved files, including that a withdrawn copy's row is left out, and the exit codes.
+- That `records_after` and the methods of `Desk` and `Counter` always end, and never panic. Their rules above are proved of every call that returns or is refused.
+- Which `BadRecord` or `BadEvent` a refusal gets, which student and copy a `NoReplacement` names, and the wording of every message.
+- The rest of the command: reading the files and the events, the warnings, the report, the exit codes and what's written in the saved files. That includes leaving out a withdrawn copy's row, and saving the copies unchanged if none was withdrawn.
 - That saved files load. Each row is also checked as it's written, and the save fails if one would look like a header or like several rows.
 - That a save which fails or is killed leaves no four files in its folder. This is simulated with kills, power cuts and disk errors. If the disk fails at the last step and then won't let the files be removed, the message says so.
 - Speed. 50,000 students take about a second or less, if each course accepts a few editions. A million, in courses that overlap at random, take about a minute and 750 MB. The time also grows with the editions that a course accepts: 50,000 students in one course took 3 seconds with 2,000 editions, and over a minute with 50,000.
