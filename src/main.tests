@@ -1,6 +1,9 @@
 // These tests run the real main on a simulated machine.
+import sim
 import tasks
-import server/scenarios { CommandResult, read_file, run_command, start_command, write_file }
+import server/scenarios {
+  CommandResult, main_host, read_file, run_command, start_command, write_file,
+}
 
 const all_files = "copies.csv courses.csv requests.csv reservations.csv"
 const demo: [(Str, [u8])] = embed "../demo/"
@@ -545,6 +548,64 @@ test "of two runs that save under one name at once, just one succeeds" with scen
     winner = codes.find(0) else panic("neither run saved")
     expect codes[1 - winner] is 2 | 3
     expect saved_files("tue") == saved_files("alone{winner}")
+  })
+}
+
+// Lets this many calls to the disk through, and then fails the next few.
+fn fail_disk_after(calls: Int, failures: Int) {
+  main_host().edit_disk(disk => { disk.failing_calls = [calls] + List.filled(failures - 1, 0) })
+}
+
+fn mend_disk() {
+  main_host().edit_disk(disk => { disk.failing_calls = [] })
+}
+
+// A run that saves makes fewer calls to the disk than this.
+const max_disk_calls = 130
+
+test "whenever the disk fails, a run leaves its inputs and an earlier run's folder" with scenarios {
+  failures = each(1, 2, max_disk_calls)
+  with_monday(() => {
+    expect run_command("{all_files} --save tue").exit_code == 0
+    saved = saved_files("tue")
+    for calls in 0..max_disk_calls {
+      fail_disk_after(calls, failures)
+
+      // The first look at the name has to fail too, or the run would end there.
+      main_host().edit_disk(disk => disk.failing_calls.insert(0, 0))
+      expect run_command("{files_in("tue")} --save tue").exit_code is 2 | 3
+      mend_disk()
+      expect saved_files("tue") == saved
+    }
+  })
+}
+
+test "whenever another run saves the same files, and the disk then fails, its folder stays"
+    with scenarios {
+  operation = each(1..=max_disk_calls)
+  with_monday(() => {
+    expect run_command("{all_files} --save whole").exit_code == 0
+    for calls in 0..max_disk_calls {
+      folder = "tue{calls}"
+      command = "{all_files} --save {folder}"
+      (_, other) = sim.pause_at_file_operation(
+        operation,
+        1m,
+        () => run_command(command),
+        _ => {
+          exit_code = run_command(command).exit_code
+          fail_disk_after(calls, 1)
+          exit_code
+        },
+      )
+
+      has_failed = main_host().edit_disk(disk => disk.failing_calls.is_empty())
+      mend_disk()
+      if operation == max_disk_calls { expect other is none }  // So no operation was left out.
+      if other != 0 { break }
+      expect saved_files(folder) == saved_files("whole")
+      if not has_failed { break }
+    }
   })
 }
 
