@@ -15,8 +15,8 @@
 8. Nobody is stranded if some arrangement gives every holder an acceptable copy and leaves collected copies where they are.
 9. An event changes only its own student's records, or for a withdrawal its own copy, and everyone else keeps their order in the line. A refused event changes nothing.
 10. Saved records always load. Run with no events, they give everyone the same copy as the run that saved them, with no moves, and the same students waiting and stranded.
-11. No move is saved until the whole report has been printed. A save that fails or is killed never leaves four files that load under the folder's name.
-12. The input files never change, and a save never replaces anything.
+11. No move is saved until the whole report has been printed. A save that fails or is killed never leaves four files that load under the folder's name, unless they're its whole answer, and it was killed after putting them there or a failing disk kept it from safely taking them back.
+12. A run never removes or changes its inputs, or a folder that another run saved, whatever the disk does, and a save never replaces anything. A run that can't tell whether a folder is its own leaves it, and says so. That outranks cleaning up.
 13. Once a copy has been withdrawn, nobody is sent to collect it, that day or from the saved records.
 
 ## Other rules
@@ -44,5 +44,4 @@
 - After a withdrawal, the other copies are saved with their cells as they were read, with LF line endings and no empty rows. Nothing records the withdrawn barcode, so a copy that turns up can be listed again.
 - The courses are saved byte for byte, and so are the copies if none was withdrawn. The requests and reservations are written with LF line endings, with no empty rows and no padding around a needed cell. They keep a byte-order mark, which a spreadsheet needs to show accents.
 - The folder that holds the `--save` folder has to exist, or the save fails. So does a save whose name is taken after the run has begun.
-- A killed save may leave a hidden folder, `.partial-tree-of-NAME`, which the next save of that name removes.
 - Giving `--events` or `--save` twice is refused, since one of the two would be ignored.

@@ -94,7 +94,13 @@ A withdrawal never costs a student the book that they were promised. Their copy 
 
 A refused event is bad input, and nothing is reported or saved. So is a `--save` name that anything already has.
 
-The saved copies leave out the withdrawn ones' rows, and the courses stay as they were. The saved requests are those left after the events, in order. The saved reservations are the assignments and the stranded students' copies, in request order. Each file keeps its columns, and a student's row keeps its extra cells for as long as that request or reservation lasts. The folder is saved after the whole report has been printed, even if someone is stranded, and appears whole or not at all. After an exit with 3, don't act on the report until a run has saved it.
+The saved copies leave out the withdrawn ones' rows, and the courses stay as they were. The saved requests are those left after the events, in order. The saved reservations are the assignments and the stranded students' copies, in request order. Each file keeps its columns, and a student's row keeps its extra cells for as long as that request or reservation lasts. The folder is saved after the whole report has been printed, even if someone is stranded, and on a working disk it appears whole or not at all. After an exit with 3, don't act on the report until a run has saved it.
+
+A run never removes or changes its inputs, or a folder that another run saved. If the disk fails during a save, the run exits with 3, and takes back only a folder that it knows it put there. So a failing disk can leave:
+
+- A whole folder, if the run "can't tell whether what's there is its own". It may hold another run's records, so look before you remove it.
+- The run's own folder, with all, some or none of its files, if "what's there may have to be removed". Remove it before you try again.
+- A hidden folder, `.partial-tree-of-NAME`, as a killed save can too. The next save of that name removes it.
 
 ## The library
 
@@ -187,7 +193,8 @@ A *holder* is a student who has a reservation, collected or not. An *arrangement
 - Which `BadRecord` or `BadEvent` a refusal gets, which student and copy a `NoReplacement` names, and the wording of every message.
 - The rest of the command: reading the files and the events, the warnings, the report, the exit codes and what's written in the saved files. That includes leaving out a withdrawn copy's row, and saving the copies unchanged if none was withdrawn.
 - That saved files load. Each row is also checked as it's written, and the save fails if one would look like a header or like several rows.
-- That a save which fails or is killed leaves no four files in its folder. This is simulated with kills, power cuts and disk errors. If the disk fails at the last step and then won't let the files be removed, the message says so.
+- That a save which fails, or is killed before it has finished, leaves no four files in its folder, apart from what a failing disk can leave. This is simulated with kills, power cuts and disk errors.
+- That a run leaves its inputs and other runs' folders alone. This is simulated with a disk error at each call, and with another run saving at each step.
 - Speed. 50,000 students take about a second or less, if each course accepts a few editions. A million, in courses that overlap at random, take about a minute and 750 MB. The time also grows with the editions that a course accepts: 50,000 students in one course took 3 seconds with 2,000 editions, and over a minute with 50,000.
 - Speed when students are stranded. 50,000 students, of whom about 10,000 hold unacceptable copies after 500 courses changed their lists, take about half a second, and up to 3 seconds if no copy is free. The time grows with those holders times the promised copies: 400,000 students who all had to exchange editions took 47 seconds.
 - Speed with events. 50,000 students and 50,000 events, with a save, take about a quarter of a second. An event takes constant time, so the slow cases are the two above.

@@ -1,4 +1,5 @@
 // These tests run the real main on a simulated machine.
+import io
 import sim
 import tasks
 import server/scenarios {
@@ -491,6 +492,13 @@ test "a save that fails or is killed never leaves four files, unless it had fini
   with_monday(() => {
     report = run_command("{all_files} --save whole").stdout
     result = simulate(() => run_command("{all_files} --save tue"))
+
+    // A second disk error can stop the cleanup. saving.tests shows that one alone never does.
+    if result.stderr.contains("what's there may have to be removed") {
+      expect result.exit_code == 3 and result.stdout == report
+      main_host().run_function(() => io.remove_tree("tue"))
+    }
+
     if saved_files("tue").all(file => file is not none) {
       expect saved_files("tue") == saved_files("whole")
       expect result.stdout == report and result.exit_code is not 2 | 3

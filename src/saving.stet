@@ -3,8 +3,10 @@ import allocator { Desk }
 import error
 import file_trees
 import io
-import system
+import system { OpenFile }
+import unix
 import ./events { Changes }
+import ./renames { RenameWatcher }
 import ./sheets { BadRow }
 
 // The text of each file.
@@ -38,30 +40,49 @@ pub fn is_taken(folder: Path) -> Bool {
   io.exists(folder) catch _ { false }
 }
 
-// The folder appears whole or not at all.
+// The folder appears whole or not at all. If the save then fails, it tries to take the folder back.
 pub fn save(folder: Path, files: Files) {
-  options = system.TreeOptions { max_total_bytes: Size.largest(), mode: 0o666 }
-  file_trees.save_tree_with(folder, options, tree => {
-    for (name, text) in files.by_name() { tree.add_file(name, add => add(text)) }
-  }) catch e {
-    if e.had_no_effect() { fail e }
-
-    // If only the last sync failed, the folder is there, though a power cut could still lose it.
-    take_back(folder, files) catch stuck {
-      fail error.other("the disk failed, and what's there may have to be removed: {stuck}")
+  var watcher = RenameWatcher {}
+  write_folder(folder, files, edit watcher) catch e {
+    if watcher.renamed is some(own) {
+      // Only the last sync failed, so the folder is there, though a power cut could still lose it.
+      take_back(folder, own, files) catch stuck {
+        fail error.other("the disk failed, and what's there may have to be removed: {stuck}")
+      }
+    } else if e.had_no_effect() {
+      fail e
+    } else if io.exists(folder) catch _ { true } {
+      // It may be another run's, or this one's after a rename that only seemed to fail.
+      fail error.other(
+        "the disk failed, and this run can't tell whether what's there is its own, so it left it"
+      )
     }
 
     fail error.other("the disk failed")
   }
 }
 
-// Removes what a failed save left. A folder without these very files is someone else's.
-fn take_back(folder: Path, files: Files) {
-  for (name, text) in files.by_name() {
-    found = io.read("{folder}/{name}") catch io.Error { reason: :missing, .. } { return }
-    if found != text.bytes { return }
+fn write_folder(folder: Path, files: Files, edit watcher: RenameWatcher) {
+  options = system.TreeOptions { max_total_bytes: Size.largest(), mode: 0o666 }
+
+  // allow(bypassed-provider): the watcher only has to see the rename.
+  with FileControl = edit watcher {
+    file_trees.save_tree_with(folder, options, tree => {
+      for (name, text) in files.by_name() { tree.add_file(name, add => add(text)) }
+    })
+  }
+}
+
+// The files are removed through this run's own open folder, since its name may be another's by now.
+fn take_back(folder: Path, own: OpenFile, files: Files) {
+  for (name, _) in files.by_name() {
+    remove_durably(own, name) catch reason { fail io.error("{folder}/{name}", reason) }
   }
 
-  for (name, _) in files.by_name() { io.remove("{folder}/{name}") }
   _ = io.remove_folder_if_empty(folder)
+}
+
+fn remove_durably(folder: OpenFile, name: Str) {
+  if FileControl.remove_in(folder, name) is :failed(reason) { fail reason }
+  folder.sync() catch :invalid {}  // Some disks can't sync a folder.
 }
