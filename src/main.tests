@@ -617,6 +617,42 @@ test "whenever another run saves the same files, and the disk then fails, its fo
   })
 }
 
+// Kills a save once it has written the copies, and returns where they were left.
+fn kill_save(folder: Str) -> Text {
+  for operation in 1..=max_disk_calls {
+    command = "{all_files} --save {folder}"
+    _ = sim.pause_at_file_operation(
+      operation,
+      1m,
+      () => run_command(command),
+      _ => main_host().kill(),
+    )
+    for path in main_host().edit_disk(disk => disk.files.keys()) {
+      if path.ends_with("/copies.csv") and read_file(path) == read_file("copies.csv") {
+        return path
+      }
+    }
+  }
+
+  panic("the copies were never written")
+}
+
+test "a save doesn't clear away a killed one's file that is its own input" with scenarios {
+  folder: Text = each("tue", "./tue/", "long".repeat(62))
+  with_monday(() => {
+    copies = kill_save(folder)
+    inputs = all_files.replace("copies.csv", copies)
+    result = run_command("{inputs} --save {folder}")
+    expect read_file(copies) == read_file("copies.csv")
+    expect result.exit_code == 3 and result.stderr.contains("that would remove {copies}")
+
+    expect run_command("{inputs} --save wed").exit_code == 0
+    expect read_file(copies) == read_file("copies.csv")
+    expect run_command("{all_files} --save {folder}").exit_code == 0
+    expect read_file(copies) is none
+  })
+}
+
 // Writes the four files, with these rows below their headers.
 fn write_records(copies: Str, courses: Str, requests: Str, reservations: Str) {
   write_file("copies.csv", "barcode,edition\n{copies}")
