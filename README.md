@@ -100,7 +100,7 @@ A run never removes or changes its inputs, or a folder that another run saved. I
 
 - A whole folder, if the run "can't tell whether what's there is its own". It may hold another run's records, so look before you remove it.
 - The run's own folder, with all, some or none of its files, if "what's there may have to be removed". Remove it before you try again.
-- A hidden folder, `.partial-tree-of-NAME`, as a killed save can too. The next save of that name removes it.
+- A hidden folder, `.partial-tree-of-NAME`, as a killed save can too. The next save of that name removes it, or fails if one of its own inputs is in there.
 
 ## The library
 

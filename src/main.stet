@@ -32,6 +32,12 @@ Options is cli.Cli {
   save as "--save FOLDER"
 }
 
+fn Options.inputs(self) -> List<cli.File> {
+  var files: List<cli.File> = [@copies, @courses, @requests, @reservations]
+  if @events is some(file) { files.push(file) }
+  files
+}
+
 // The ways that a run can fail. Each one holds the message for the user.
 type Failure = stranded(Text) | bad_input(Text) | write_failed(Text)
 
@@ -88,7 +94,10 @@ fn run(options: Options) {
       panic("it's this desk's allocation")
     }
 
-    saving.save(folder.path(), today.updated(after, changes)) catch e {
+    {
+      for input in options.inputs() { saving.check_is_spared(folder.path(), input.path()) }
+      saving.save(folder.path(), today.updated(after, changes))
+    } catch e {
       fail Failure.write_failed("{folder.text()} couldn't be saved: {e}")
     }
   }

@@ -9,6 +9,9 @@ import ./events { Changes }
 import ./renames { RenameWatcher }
 import ./sheets { BadRow }
 
+const hidden_prefix = ".partial-tree-of-"
+const max_name_bytes = 255
+
 // The text of each file.
 pub data Files { copies: Text, courses: Text, requests: Text, reservations: Text }
 
@@ -38,6 +41,29 @@ fn Files.by_name(self) -> List<(Str, Str)> {
 // If the name can't be looked up, that's left for `save` to report. It never replaces anything.
 pub fn is_taken(folder: Path) -> Bool {
   io.exists(folder) catch _ { false }
+}
+
+// A save clears away the hidden folder that an unfinished one of that name left. This fails if the
+// input is in there.
+pub fn check_is_spared(folder: Path, input: Path) {
+  real_path = io.real_path(input) catch e {
+    if e.reason is not :missing | :denied { fail e }
+    input.display()  // A pipe has no other path.
+  }
+
+  hidden = real_path.split('/').first_where(name => file_trees.is_unfinished(name)) else return
+  if folder.name() is some(name) and may_hide_save_of(hidden, name.bytes) {
+    path = system.unquoted_line(input.display())
+    fail error.other("that would remove {path}, which an unfinished save left")
+  }
+}
+
+// If a name doesn't fit in its hidden folder's, a number takes its place.
+fn may_hide_save_of(hidden: Str, name: [u8]) -> Bool {
+  match hidden.strip_prefix(hidden_prefix) {
+    some(rest) => rest == system.decode_file_name(name)
+    none => hidden_prefix.size + name.size > max_name_bytes
+  }
 }
 
 // The folder appears whole or not at all. If the save then fails, it tries to take the folder back.
