@@ -783,3 +783,35 @@ test "a student whose copy is withdrawn keeps their place and their extra cells"
       == "{header}\nann,C2,reserved,urgent\nbo,C3,reserved,\n"
   })
 }
+
+// Bo and then Ann have asked for the only copy.
+fn with_one_copy(scene: fn()) {
+  with_demo(() => {
+    write_records("C1,calc-8e\n", "MATH110,calc-8e\n", "bo,MATH110\nann,MATH110\n", "")
+    write_file("events.csv", "event,student,barcode,course\n")
+    scene()
+  })
+}
+
+test "a row that's joined to the header is refused" with scenarios {
+  (file, text) = each(
+    ("reservations.csv", "student,barcode,status,noteann,C1,collected,x\n"),
+    ("reservations.csv", "status,student,barcode,email,notecollected,ann,C1,,\n"),
+    ("events.csv", "event,student,barcode,course,notewithdraw,,C1,,wet\n"),
+  )
+  with_one_copy(() => {
+    write_file(file, text)
+    stderr = "allocate: {file}:1: a row seems joined to the header\n"
+    expect run_command("{all_files} --events events.csv") == CommandResult { exit_code: 2, stderr }
+  })
+}
+
+test "extra columns may be named after a status" with scenarios {
+  stdout =
+    "Assignments: 1\n  ann  C1  calc-8e  collected\n\nMoves: 0\n\nWaiting: 1\n  bo  MATH110\n"
+  with_one_copy(() => {
+    header = "student,barcode,status,collected,email,date reserved,note"
+    write_file("reservations.csv", "{header}\nann,C1,collected,Jan 5,,Jan 4,\n")
+    expect run_command(all_files) == CommandResult { stdout }
+  })
+}
