@@ -1,3 +1,5 @@
+import random
+
 const header = "event,student,barcode,course\n"
 
 // Ann has reserved c1, Bo has collected c2, and Cy waits. Returns the line after the events, or
@@ -92,4 +94,31 @@ test "the file is read by the same rules as the others" {
   expect outcome("{header}cancel,cy") == "2: a row has a different number of cells than the header"
   expect outcome("{header}cancel,cy,,\"\ncancel,ann,,\"\n")
     == "2: a quote here joins lines that look like separate rows"
+}
+
+test "whatever the columns, an event that lacks the header's line break is refused" (seed: u64) {
+  var rng = random.new(seed)
+  names = ["event", "student", "barcode", "course", "note", "", "time"]
+  for event in [
+    "request,di,,math",
+    "collect,ann,c1,",
+    "return,,c2,",
+    " exchange ,bo,c2,",
+    "cancel\u{200e},cy,,",
+    "withdraw,,c1,",
+  ] {
+    line = "{event},wet,,9:05"
+    cells = line.split(',').list()
+    var order = List.filled_by(rng.between(4, 7), at => at)
+    rng.shuffle(edit order)
+    (top, row) = (order.map(at => names[at]).join(","), order.map(at => cells[at]).join(","))
+    expect outcome("{top}\n{row}").starts_with("ann ")
+
+    // The rule stops short of a blank cell that's joined to a needed column's name.
+    if row.starts_with(",") and order[order.size - 1] < 4 {
+      expect outcome(top + row) == outcome(top)
+    } else {
+      expect outcome(top + row).starts_with("1: ")
+    }
+  }
 }

@@ -240,6 +240,20 @@ test "two joined exports are refused at the second header, whatever their column
   }
 }
 
+test "whatever the columns, reservations that lack the header's line break are refused" (
+  seed: u64,
+) {
+  var rng = random.new(seed)
+  for status in Status.all {
+    rows = draw_columns(edit rng, [Sheet.reservations.columns(), ["ann", "c1", "{status.name}"]])
+    gap = draw_gap(edit rng)
+    (header, row) = (gap + draw_text(edit rng, [rows[0]]), draw_text(edit rng, [rows[1]]))
+    expect complaint(:reservations, header + row) == "accepted"
+    expect complaint(:reservations, header.trim_suffix("\n") + row)
+      .starts_with("{gap.count("\n") + 1}: ")
+  }
+}
+
 test "a row with only some of the column names is data" {
   expect complaint(:copies, "barcode,edition\nbarcode,8e\nc3,edition\nedition,edition\n")
     == "accepted"
