@@ -36,6 +36,12 @@ The four files are UTF-8 CSV, each with a header row:
 | requests | `student`, `course` | student, earliest first, including those who have a reservation |
 | reservations | `student`, `barcode`, `status` | promised copy, whose status is `reserved` or `collected` |
 
+End the header with a line break, or a row that's appended will join it. The reservations and the events are refused if the header's second half reads as a row with an allowed status or event. If a real header is refused for that, as `student,barcode,status,email,note,collected,due` is, rename the extra column that looks like the value. The check has limits, and a joined row still vanishes unnoticed:
+
+- in the copies, the courses or the requests, which have no such column;
+- if its status or event is misspelled, or it has too many or too few cells;
+- if its first cell is blank, and the header's last column is a needed one.
+
 An edition's name has to tell books apart too, so use an ISBN or a name like `calculus-8e`. Spell it exactly the same way in both files, or its copies go unused. The command warns on standard error of names that differ only in hyphens, spaces or the case of A to Z. Other misspellings go unnoticed.
 
 If a course drops an edition, the students who hold it are given acceptable copies where that's possible, in request order and ahead of newcomers. Anyone else who holds it is *stranded*, as is anyone who has collected it. They keep their own copy, for the desk to settle with them, and everyone else is served as if they and their copies weren't on file. The report then has one more section, and they're in no other:

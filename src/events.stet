@@ -1,6 +1,11 @@
 // Reads the CSV file of what happened at the counter.
 import allocator { Counter, Desk }
-import ./sheets { BadLine, BadRow, Layout, filled }
+import ./sheets { BadLine, Choice, Layout, filled }
+
+const kinds = Choice {
+  column: "event",
+  allowed: ["request", "collect", "return", "exchange", "cancel", "withdraw"],
+}
 
 // What the events did that the desk's records don't show.
 pub data Changes {
@@ -11,7 +16,7 @@ pub data Changes {
 // Applies the file's events. `requests` is the layout of the requests' file.
 pub fn apply(edit desk: Desk, text: Str, requests: Layout) -> Changes fails BadLine {
   var counter = Counter.new(desk), changes = Changes {}
-  _ = sheets.each_row(text, ["event", "student", "barcode", "course"], (values, _, line) => {
+  _ = sheets.each_row(text, ["event", "student", "barcode", "course"], kinds, (values, _, line) => {
     (student, barcode, course) = (values[1], values[2], values[3])
     named: Str? = if student.is_empty() { none } else { student }
     match filled(values[0], "event") {
@@ -28,10 +33,7 @@ pub fn apply(edit desk: Desk, text: Str, requests: Layout) -> Changes fails BadL
         counter.withdraw(filled(barcode, "barcode"))
         changes.withdrawn[barcode] = line
       }
-      else => fail BadRow {
-        problem: "event must be one of the allowed values"
-          + " (request, collect, return, exchange, cancel, withdraw)",
-      }
+      else => fail kinds.refusal()
     }
   })
 

@@ -21,23 +21,30 @@ table Sheet.columns(self) -> List<Text> {
   :reservations => ["student", "barcode", "status"]
 }
 
+// A needed column that takes one of a few values.
+pub data Choice { column: Text, allowed: List<Text> }
+
+const statuses = Choice { column: "status", allowed: Status.all.map(status => "{status.name}") }
+
+pub fn Choice.refusal(self) -> BadRow {
+  BadRow { problem: "{@column} must be one of the allowed values ({@allowed.join(", ")})" }
+}
+
 // The columns that a file needs, its header as it's written, and where each column is in that.
 pub type Layout { columns: List<Text>, header: List<Text>, positions: List<Int> }
 
 // Adds a file's rows to the desk. A sheet may refer to those that come before it in `Sheet`.
 pub fn load(edit desk: Desk, sheet: Sheet, text: Str) -> ignorable Layout fails BadLine {
   columns = sheet.columns()
-  each_row(text, columns, (values, _, _) => {
+  choice: Choice? = if sheet is :reservations { statuses } else { none }
+  each_row(text, columns, choice, (values, _, _) => {
     for at, column in columns { _ = filled(values[at], column) }
     match sheet {
       :copies => desk.add_copy(values[0], values[1])
       :courses => desk.accept_edition(values[0], values[1])
       :requests => desk.add_request(values[0], values[1])
       :reservations => {
-        status = Status.from_name(values[2]) else fail BadRow {
-          problem: "status must be one of the allowed values (reserved, collected)",
-        }
-
+        status = Status.from_name(values[2]) else fail statuses.refusal()
         desk.add_reservation(values[0], values[1], status)
       }
     }
@@ -85,9 +92,13 @@ fn start_file(original: Str, layout: Layout) -> Text {
 }
 
 // Passes on each row's values in the order of `columns`, all of its cells as they're written, and
-// its line. A failure gets that line.
-pub fn each_row<E: Shown>(text: Str, columns: [Text], add: fn([Str], [Text], Int) fails E) -> Layout
-    fails BadLine {
+// its line. A failure gets that line. Only a `choice` can show that a row is joined to the header.
+pub fn each_row<E: Shown>(
+  text: Str,
+  columns: [Text],
+  choice: Choice? = none,
+  add: fn([Str], [Text], Int) fails E,
+) -> Layout fails BadLine {
   strict = csv.repair(text, ',', csv.Leniency { trim_around_quotes: true })
 
   // A `named_reader` would refuse an empty row of another width, and extra columns with one name.
@@ -95,6 +106,10 @@ pub fn each_row<E: Shown>(text: Str, columns: [Text], add: fn([Str], [Text], Int
   if not next_filled_row(edit reader) { fail missing_column(columns[0], 1) }
   header = reader.row
   positions = columns.map(column => find_column(header, column, reader.line))
+  if choice is some(known) and has_joined_row(header, positions, known) {
+    fail BadLine { line: reader.line, problem: "a row seems joined to the header" }
+  }
+
   while next_filled_row(edit reader) {
     if is_header(reader.row, columns) {
       fail BadLine { line: reader.line, problem: "this row repeats the header" }
@@ -159,6 +174,16 @@ fn looks_like_several_rows(row: [Text]) -> Bool {
 // Joined exports may order their columns differently, so a name counts in any cell.
 fn is_header(row: [Text], columns: [Text]) -> Bool {
   columns.all(column => row.any(cell => unpadded(cell) == column))
+}
+
+// With no line break between them, the header's last cell and the row's first become the middle
+// one.
+fn has_joined_row(header: [Text], positions: [Int], choice: Choice) -> Bool {
+  middle = header.size / 2
+  if header.size % 2 == 0 or positions.any(at => at >= middle) { return false }
+  at = header.find_where(name => unpadded(name) == choice.column) else panic("it's a needed column")
+  cell = unpadded(header[middle + at])
+  choice.allowed.any(value => if at == 0 { cell.ends_with(value) } else { cell == value })
 }
 
 fn find_column(header: [Text], column: Str, line: Int) -> Int fails BadLine {

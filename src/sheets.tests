@@ -254,6 +254,29 @@ test "whatever the columns, reservations that lack the header's line break are r
   }
 }
 
+test "a header is only refused as joined if its second half has a status in the right cell" {
+  for header in [
+    "student,barcode,status,a,b, reserved\u{200e},c",
+    "status,student,barcode,reserved,a,b,c",
+    "status,student,barcode,date collected ,a,b,c",
+  ] {
+    expect complaint(:reservations, header) == "1: a row seems joined to the header"
+  }
+
+  for header in [
+    "student,barcode,status,a,b,reserved",
+    "student,barcode,status,a,b,c,reserved,d",
+    "student,a,status,barcode,b,reserved,c",
+    "student,barcode,status,reserved,reserved,a,reserved",
+    "student,barcode,status,a,b,date reserved,c",
+    "student,barcode,status,a,b,Reserved,c",
+    "student,barcode,status,a,b,withdraw,c",
+    "status,student,barcode,reserved on,a,b,c",
+  ] {
+    expect complaint(:reservations, header) == "accepted"
+  }
+}
+
 test "a row with only some of the column names is data" {
   expect complaint(:copies, "barcode,edition\nbarcode,8e\nc3,edition\nedition,edition\n")
     == "accepted"
