@@ -815,3 +815,27 @@ test "extra columns may be named after a status" with scenarios {
     expect run_command(all_files) == CommandResult { stdout }
   })
 }
+
+fn span_warning(file: Str, first: Int, last: Int) -> Text {
+  "allocate: warning: {file}:{first}: a quote continues this row to line {last}\n"
+}
+
+test "ditto marks that hide a withdrawal get a warning" with scenarios {
+  stdout = "Assignments: 1\n  ann  C3  calc-8e  new\n\nMoves: 0\n\nWaiting: 0\n"
+  with_demo(() => {
+    write_records("C1,calc-8e\nC2,calc-8e\nC3,calc-8e\n", "MATH110,calc-8e\n", "ann,MATH110\n", "")
+    rows = "withdraw,,C1,,wet\nwithdraw,,C2,,\"\nwithdraw,,C3,\"\n"
+    write_file("events.csv", "event,student,barcode,course,note\n{rows}")
+    expect run_command("{all_files} --events events.csv")
+      == CommandResult { stdout, stderr: span_warning("events.csv", 3, 4) }
+  })
+}
+
+test "so does a real note of two lines" with scenarios {
+  stdout = "Assignments: 1\n  bo  C1  calc-8e  new\n\nMoves: 0\n\nWaiting: 1\n  ann  MATH110\n"
+  with_one_copy(() => {
+    write_file("copies.csv", "barcode,edition,note\nC1,calc-8e,\"wet\nand torn\"\n")
+    expect run_command(all_files)
+      == CommandResult { stdout, stderr: span_warning("copies.csv", 2, 3) }
+  })
+}
