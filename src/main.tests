@@ -1,5 +1,6 @@
 // These tests run the real main on a simulated machine.
 import io
+import random
 import sim
 import tasks
 import server/scenarios {
@@ -837,5 +838,36 @@ test "so does a real note of two lines" with scenarios {
     write_file("copies.csv", "barcode,edition,note\nC1,calc-8e,\"wet\nand torn\"\n")
     expect run_command(all_files)
       == CommandResult { stdout, stderr: span_warning("copies.csv", 2, 3) }
+  })
+}
+
+// Adds a drawn note to each of a file's rows, and a blank row. Returns the warnings that are due.
+fn draw_notes(edit rng: random.Rng, file: Str) -> Text {
+  notes = ["", "wet", "\"a\rb\"", "\"a\nb\"", " \"a\r\n\r\nb\" ", "\"\n\"", "\"\"\"\n\n\n\""]
+  original = read_file(file) else panic("the file was written")
+  var rows = original.lines().map(row => "{row},{notes[rng.below(notes.size)]}")
+  rows.insert(rng.between(0, rows.size), if rng.chance(0.5) { "" } else { ",,\"\n\"" })
+
+  var text = "", warnings = ""
+  for row in rows {
+    first = text.count("\n") + 1
+    text += row + if rng.chance(0.5) { "\n" } else { "\r\n" }
+    last = text.count("\n")
+    if last > first { warnings += span_warning(file, first, last) }
+  }
+
+  write_file(file, if rng.chance(0.5) { text } else { text.trim_end() })
+  warnings
+}
+
+test "each row of several lines, in any file, gets one warning and changes nothing else"
+    with scenarios {
+  var rng = random.new(u64(each(0..30)))
+  with_monday(() => {
+    plain = run_events(all_files, "collect,ann,C1,\nrequest,eve,,MATH110\n")
+    var stderr = ""
+    for file in "{all_files} events.csv".words() { stderr += draw_notes(edit rng, file) }
+    expect run_command("{all_files} --events events.csv --save tue")
+      == CommandResult { ..plain, stderr }
   })
 }
