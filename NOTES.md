@@ -28,7 +28,7 @@
 - Columns may come in any order. Extra columns and empty rows play no part in the answer.
 - A row below the header that holds all of its file's needed column names, in any cells, is refused, since it's the header of a second export.
 - A header of the reservations or the events is checked for a joined row if it has an odd number of cells, and its needed columns all come before the middle one. The cells from there on are read as a row. The header is refused if that row's status or event, without padding, is an allowed value, or is in the middle cell and ends in one. That holds even in a file that an earlier version saved.
-- A quoted cell may have several lines. But a row is refused if two of its lines each have enough commas to be a whole row, since stray quotes, such as ditto marks, would otherwise hide the rows between them.
+- A quoted cell may have several lines. But a row is refused if two of its lines each have enough commas to be a whole row, since stray quotes, such as ditto marks, would otherwise hide the rows between them. Any other row of several lines gets one warning, even an empty one. A lone CR in a cell doesn't begin a line.
 - All four files are required, with their headers, even if there are no reservations yet. Leaving that file out by mistake would give promised copies away.
 - A student who has collected an unacceptable copy is stranded. Those with an uncollected one are taken in request order. Each gets an acceptable copy if some arrangement gives one to them and to those already replaced, while every other holder has an acceptable copy or their own, and collected copies stay put. Otherwise they're stranded. Newcomers play no part in this.
 - A student whose reserved copy is withdrawn has none of their own to keep, so they go ahead of the holders of unacceptable copies, even if that strands an earlier request.

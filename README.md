@@ -42,6 +42,10 @@ End the header with a line break, or a row that's appended will join it. The res
 - if its status or event is misspelled, or it has too many or too few cells;
 - if its first cell is blank, and the header's last column is a needed one.
 
+A quoted cell may have several lines, but two stray quotes, such as ditto marks, make such a cell of the rows between them. A row is refused if its lines look like whole rows. Any other row or header of several lines gets a warning, here or in the events:
+
+    allocate: warning: copies.csv:2: a quote continues this row to line 3
+
 An edition's name has to tell books apart too, so use an ISBN or a name like `calculus-8e`. Spell it exactly the same way in both files, or its copies go unused. The command warns on standard error of names that differ only in hyphens, spaces or the case of A to Z. Other misspellings go unnoticed.
 
 If a course drops an edition, the students who hold it are given acceptable copies where that's possible, in request order and ahead of newcomers. Anyone else who holds it is *stranded*, as is anyone who has collected it. They keep their own copy, for the desk to settle with them, and everyone else is served as if they and their copies weren't on file. The report then has one more section, and they're in no other:

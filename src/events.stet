@@ -2,6 +2,8 @@
 import allocator { Counter, Desk }
 import ./sheets { BadLine, Choice, Layout, filled }
 
+const columns: List<Text> = ["event", "student", "barcode", "course"]
+
 const kinds = Choice {
   column: "event",
   allowed: ["request", "collect", "return", "exchange", "cancel", "withdraw"],
@@ -13,10 +15,10 @@ pub data Changes {
   withdrawn: Map<Text, Int> = Map(),  // The line of the file that withdrew each barcode.
 }
 
-// Applies the file's events. `requests` is the layout of the requests' file.
-pub fn apply(edit desk: Desk, text: Str, requests: Layout) -> Changes fails BadLine {
+// Applies the file's events, and returns its layout too. `requests` is that of the requests' file.
+pub fn apply(edit desk: Desk, text: Str, requests: Layout) -> (Changes, Layout) fails BadLine {
   var counter = Counter.new(desk), changes = Changes {}
-  _ = sheets.each_row(text, ["event", "student", "barcode", "course"], kinds, (values, _, line) => {
+  layout = sheets.each_row(text, columns, kinds, (values, _, line) => {
     (student, barcode, course) = (values[1], values[2], values[3])
     named: Str? = if student.is_empty() { none } else { student }
     match filled(values[0], "event") {
@@ -38,5 +40,5 @@ pub fn apply(edit desk: Desk, text: Str, requests: Layout) -> Changes fails BadL
   })
 
   desk = counter.desk()
-  changes
+  (changes, layout)
 }

@@ -45,13 +45,29 @@ fn bad_line(file: cli.File, line: Int, problem: Str) -> Failure {
   :bad_input("{file.path()}:{line}: {problem}")
 }
 
-fn read_input<T: Owned>(file: cli.File, parse: fn(Str) -> T fails BadLine) -> T {
+// Adds a warning for each row of several lines, which may be a real note or may hide other rows.
+fn read_input<T: Owned>(
+  file: cli.File,
+  edit warnings: List<Text>,
+  parse: fn(Str) -> (T, Layout) fails BadLine,
+) -> (T, Layout) {
   text = io.read_text(file.path()) catch e { fail Failure.bad_input(e.unquoted()) }
-  parse(text) catch e { fail bad_line(file, e.line, e.problem) }
+  (parsed, layout) = parse(text) catch e { fail bad_line(file, e.line, e.problem) }
+  for span in layout.spans {
+    place = "{file.path()}:{span.first_line}"
+    warnings.push("{place}: a quote continues this row to line {span.last_line}")
+  }
+
+  (parsed, layout)
 }
 
-fn load_file(edit desk: Desk, sheet: Sheet, file: cli.File) -> (Text, Layout) {
-  read_input(file, text => ("{text}", sheets.load(edit desk, sheet, text)))
+fn load_file(
+  edit desk: Desk,
+  sheet: Sheet,
+  file: cli.File,
+  edit warnings: List<Text>,
+) -> (Text, Layout) {
+  read_input(file, edit warnings, text => ("{text}", sheets.load(edit desk, sheet, text)))
 }
 
 fn run(options: Options) {
@@ -63,13 +79,14 @@ fn run(options: Options) {
     fail Failure.bad_input("{folder.text()}: something already has that name")
   }
 
-  var desk = Desk.new()
-  (copies, _) = load_file(edit desk, :copies, options.copies)
-  (courses, _) = load_file(edit desk, :courses, options.courses)
-  (requests, request_layout) = load_file(edit desk, :requests, options.requests)
-  (reservations, _) = load_file(edit desk, :reservations, options.reservations)
+  var desk = Desk.new(), warnings = List<Text>()
+  (copies, _) = load_file(edit desk, :copies, options.copies, edit warnings)
+  (courses, _) = load_file(edit desk, :courses, options.courses, edit warnings)
+  (requests, request_layout) = load_file(edit desk, :requests, options.requests, edit warnings)
+  (reservations, _) = load_file(edit desk, :reservations, options.reservations, edit warnings)
   changes = match options.events {
-    some(file) => read_input(file, text => events.apply(edit desk, text, request_layout))
+    some(file) =>
+      read_input(file, edit warnings, text => events.apply(edit desk, text, request_layout)).0
     none => events.Changes {}
   }
 
@@ -81,8 +98,10 @@ fn run(options: Options) {
 
   for names in spellings.look_alikes(desk) {
     quoted = names.map(name => "\"{name}\"").join(", ")
-    print_message("warning: these look alike, but count as different editions: {quoted}")
+    warnings.push("these look alike, but count as different editions: {quoted}")
   }
+
+  for warning in warnings { print_message("warning: {warning}") }
 
   io.with_stdout(printer => printer(report.render(desk, allocation))) catch e {
     fail Failure.write_failed("the output is incomplete: {e.text()}")

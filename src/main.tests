@@ -132,8 +132,10 @@ test "each warning is one whole line, however long or odd its spellings are" wit
     rows = "C1,\"a\n\u{1b}b\"\nC2,{long}\nC3,\"A\n\u{1b}b\"\nC4,{long}-\n"
     write_file("copies.csv", "barcode,edition\n{rows}")
     write_file("reservations.csv", "student,barcode,status\n")
-    expect run_command(all_files).stderr.lines()
-      == [warning + ` "a\x0a\x1bb", "A\x0a\x1bb"`, "{warning} \"{long}\", \"{long}-\""]
+    spans = span_warning("copies.csv", 2, 3) + span_warning("copies.csv", 5, 6)
+    odd = `"a\x0a\x1bb", "A\x0a\x1bb"`
+    expect run_command(all_files).stderr
+      == "{spans}{warning} {odd}\n{warning} \"{long}\", \"{long}-\"\n"
   })
 }
 

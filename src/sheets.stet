@@ -30,8 +30,17 @@ pub fn Choice.refusal(self) -> BadRow {
   BadRow { problem: "{@column} must be one of the allowed values ({@allowed.join(", ")})" }
 }
 
-// The columns that a file needs, its header as it's written, and where each column is in that.
-pub type Layout { columns: List<Text>, header: List<Text>, positions: List<Int> }
+// A row or a header of several lines.
+pub data Span { first_line: Int, last_line: Int }
+
+// The columns that a file needs, its header as it's written, where each column is in that, and the
+// rows that take several lines.
+pub type Layout {
+  columns: List<Text>,
+  header: List<Text>,
+  positions: List<Int>,
+  pub readonly spans: List<Span>,
+}
 
 // Adds a file's rows to the desk. A sheet may refer to those that come before it in `Sheet`.
 pub fn load(edit desk: Desk, sheet: Sheet, text: Str) -> ignorable Layout fails BadLine {
@@ -102,15 +111,15 @@ pub fn each_row<E: Shown>(
   strict = csv.repair(text, ',', csv.Leniency { trim_around_quotes: true })
 
   // A `named_reader` would refuse an empty row of another width, and extra columns with one name.
-  var reader = csv.reader(strict, ',')
-  if not next_filled_row(edit reader) { fail missing_column(columns[0], 1) }
+  var reader = csv.reader(strict, ','), spans = List<Span>()
+  if not next_filled_row(edit reader, edit spans) { fail missing_column(columns[0], 1) }
   header = reader.row
   positions = columns.map(column => find_column(header, column, reader.line))
   if choice is some(known) and has_joined_row(header, positions, known) {
     fail BadLine { line: reader.line, problem: "a row seems joined to the header" }
   }
 
-  while next_filled_row(edit reader) {
+  while next_filled_row(edit reader, edit spans) {
     if is_header(reader.row, columns) {
       fail BadLine { line: reader.line, problem: "this row repeats the header" }
     }
@@ -126,7 +135,7 @@ pub fn each_row<E: Shown>(
     }
   }
 
-  Layout { columns, header, positions }
+  Layout { columns, header, positions, spans }
 }
 
 pub fn filled(value: Str, column: Str) -> Str fails BadRow {
@@ -150,12 +159,18 @@ pub fn Layout.row(self, values: [Text], earlier: List<Text>? = none) -> List<Tex
   cells
 }
 
-// Moves to the next row that has anything in it. Returns false if there's none.
-fn next_filled_row(edit reader: csv.Reader) -> Bool fails BadLine {
+// Moves to the next row that has anything in it. Returns false if there's none. It adds each row of
+// several lines to `spans`, even an empty one.
+fn next_filled_row(edit reader: csv.Reader, edit spans: List<Span>) -> Bool fails BadLine {
   while reader.next() catch e { fail bad_syntax(e) } {
     if looks_like_several_rows(reader.row) {
       problem = "a quote here joins lines that look like separate rows"
       fail BadLine { line: reader.line, problem }
+    }
+
+    breaks = reader.row.sum(cell => cell.count("\n"))
+    if breaks > 0 {
+      spans.push(Span { first_line: reader.line, last_line: reader.line + breaks })
     }
 
     if reader.row.any(cell => not unpadded(cell).is_empty()) { return true }
