@@ -873,3 +873,31 @@ test "each row of several lines, in any file, gets one warning and changes nothi
       == CommandResult { ..plain, stderr }
   })
 }
+
+fn name_warning(kind: Str, spellings: [Text]) -> Text {
+  quoted = spellings.map(spelling => "\"{spelling}\"").join(", ")
+  "allocate: warning: these look alike, but count as different {kind}: {quoted}\n"
+}
+
+test "a name with and without a combining accent gets a warning, and is still two students"
+    with scenarios {
+  stdout = "Assignments: 2\n  Jose\u{301}  C1  calc-8e  new\n  Jos\u{e9}  C2  calc-8e  new\n\n"
+    + "Moves: 0\n\nWaiting: 1\n  bo  MATH110\n"
+  stderr = name_warning("students", ["Jose<U+0301>", "Jos<U+00E9>"])
+  with_demo(() => {
+    write_records("C1,calc-8e\nC2,calc-8e\n", "MATH110,calc-8e\n", "Jose\u{301},MATH110\n", "")
+    expect run_events(all_files, "request,Jos\u{e9},,MATH110\nrequest,bo,,MATH110\n")
+      == CommandResult { stdout, stderr }
+  })
+}
+
+test "a barcode with an invisible mark inside gets a warning, and is still two copies"
+    with scenarios {
+  stdout =
+    "Assignments: 2\n  bo   C1  calc-8e  new\n  ann  C1  calc-8e  new\n\nMoves: 0\n\nWaiting: 0\n"
+  stderr = name_warning("barcodes", ["C1", "C<U+200E>1"])
+  with_one_copy(() => {
+    write_file("copies.csv", "barcode,edition\nC1,calc-8e\nC\u{200e}1,calc-8e\n")
+    expect run_command(all_files) == CommandResult { stdout, stderr }
+  })
+}
