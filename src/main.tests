@@ -901,3 +901,55 @@ test "a barcode with an invisible mark inside gets a warning, and is still two c
     expect run_command(all_files) == CommandResult { stdout, stderr }
   })
 }
+
+// Each of these looks different from the others. It lists the ways to type it, and how a warning
+// shows each.
+const looks: List<List<(Text, Text)>> = [
+  [("e", "e"), ("\u{200e}e", "<U+200E>e"), ("e\u{ad}\u{feff}", "e<U+00AD><U+FEFF>")],
+  [("E", "E"), ("E\u{e0001}", "E<U+E0001>")],
+  [("\u{e9}", "<U+00E9>"), ("e\u{301}", "e<U+0301>"), ("e\u{200d}\u{301}", "e<U+200D><U+0301>")],
+  [("\u{1ec7}", "<U+1EC7>"), ("e\u{302}\u{323}", "e<U+0302><U+0323>")],
+  [("\u{ac00}", "<U+AC00>"), ("\u{1100}\u{1161}", "<U+1100><U+1161>")],
+  [("K", "K"), ("\u{212a}", "<U+212A>")],
+  [("e ", "e ")],
+  [("e\u{a0}", "e<U+00A0>")],
+  [("e-", "e-")],
+  [("e\u{fe0f}", "e<U+FE0F>")],
+  [("\u{ff45}", "<U+FF45>")],
+]
+
+data DrawnName { look: Int, typed: Text, shown: Text }
+
+fn draw_names(edit rng: random.Rng) -> List<DrawnName> {
+  var names = List<DrawnName>()
+  for look, ways in looks {
+    for (typed, shown) in ways {
+      if rng.chance(0.8) {
+        names.push(DrawnName { look, typed: "x{typed}1", shown: "x{shown}1" })
+      }
+    }
+  }
+
+  rng.shuffle(edit names)
+  names
+}
+
+fn name_warnings(kind: Str, names: [DrawnName]) -> Text {
+  sets = names.group_by(name => name.look).values().filter(set => set.size > 1)
+  sets.map(set => name_warning(kind, set.map(name => name.shown))).join("")
+}
+
+test "just the names that look the same get a warning, and each is still served" with scenarios {
+  var rng = random.new(u64(each(0..30)))
+  (students, barcodes) = (draw_names(edit rng), draw_names(edit rng))
+  with_demo(() => {
+    copies = barcodes.map(name => "{name.typed},8e\n").join("")
+    write_records(copies, "math,8e\n", students.map(name => "{name.typed},math\n").join(""), "")
+    result = run_command("{all_files} --save tue")
+    expect result.stderr
+      == name_warnings("students", students) + name_warnings("barcodes", barcodes)
+    expect result.exit_code == 0
+    expect result.stdout.starts_with("Assignments: {min(students.size, barcodes.size)}\n")
+    for name in ["copies.csv", "requests.csv"] { expect read_file("tue/{name}") == read_file(name) }
+  })
+}
