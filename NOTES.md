@@ -18,13 +18,15 @@
 11. No move is saved until the whole report has been printed. A save that fails or is killed never leaves four files that load under the folder's name, unless they're its whole answer, and it was killed after putting them there or a failing disk kept it from safely taking them back.
 12. A run never removes or changes its inputs, or a folder that another run saved, whatever the disk does, and a save never replaces anything. A run that can't tell whether a folder is its own leaves it, and says so. That outranks cleaning up.
 13. Once a copy has been withdrawn, nobody is sent to collect it, that day or from the saved records.
+14. A warning never changes the report, the exit code or the saved files.
 
 ## Other rules
 - A request for a course that isn't listed is refused, since it's probably a typo. A course may accept an edition that the desk doesn't own, or list one twice.
 - A reservation with no request is refused, since nothing says which editions that student can use. So a request stays on file for as long as its reservation does, even after the copy is collected.
 - A second request or reservation for one student, a barcode that's listed twice, and a copy that's promised twice are refused. The command stops at the first bad row, and gives its file and line.
 - Names are compared exactly, including their case. The command drops the spaces and invisible marks around a cell, such as a no-break space or a direction mark, and refuses a needed cell that has nothing else.
-- Edition names in the copies or the courses look alike if they're equal once hyphens (-) and plain spaces (U+0020) are dropped and A to Z are lowered. Each such set gets one warning line on standard error, with its spellings in the order that they're found, copies first. They still count as different editions, and the report and the exit code don't change. Withdrawn copies play no part in this.
+- Students look alike if they're equal once the invisible marks that count as padding are dropped throughout, and accents are then composed (NFC). So do barcodes. Case, spaces and hyphens still tell them apart. They're judged after the events, and each set's spellings are in the order of the requests or the stock.
+- Edition names in the copies or the courses look alike if they're equal once hyphens (-) and plain spaces (U+0020) are dropped and A to Z are lowered. Each such set gets one warning line on standard error, with its spellings in the order that they're found, copies first. They still count as different editions. Withdrawn copies play no part in this.
 - Columns may come in any order. Extra columns and empty rows play no part in the answer.
 - A row below the header that holds all of its file's needed column names, in any cells, is refused, since it's the header of a second export.
 - A header of the reservations or the events is checked for a joined row if it has an odd number of cells, and its needed columns all come before the middle one. The cells from there on are read as a row. The header is refused if that row's status or event, without padding, is an allowed value, or is in the middle cell and ends in one. That holds even in a file that an earlier version saved.

@@ -46,7 +46,13 @@ A quoted cell may have several lines, but two stray quotes, such as ditto marks,
 
     allocate: warning: copies.csv:2: a quote continues this row to line 3
 
-An edition's name has to tell books apart too, so use an ISBN or a name like `calculus-8e`. Spell it exactly the same way in both files, or its copies go unused. The command warns on standard error of names that differ only in hyphens, spaces or the case of A to Z. Other misspellings go unnoticed.
+An edition's name has to tell books apart too, so use an ISBN or a name like `calculus-8e`. Spell it exactly the same way in both files, or its copies go unused. The command warns of names that differ only in hyphens, spaces or the case of A to Z. Other misspellings go unnoticed.
+
+It also warns of students, and of barcodes, that differ only in invisible marks or in how an accent is typed. They still count as different, so the warning shows each character outside ASCII as a code point. Letters of different alphabets that look the same go unnoticed.
+
+    allocate: warning: these look alike, but count as different students: "Jose<U+0301>", "Jos<U+00E9>"
+
+Each warning is one line on standard error. Those about rows come first, as they're read, and then students, barcodes and editions. A warning never changes the report, the exit code or the saved files, and a refused run prints only its refusal.
 
 If a course drops an edition, the students who hold it are given acceptable copies where that's possible, in request order and ahead of newcomers. Anyone else who holds it is *stranded*, as is anyone who has collected it. They keep their own copy, for the desk to settle with them, and everyone else is served as if they and their copies weren't on file. The report then has one more section, and they're in no other:
 

@@ -96,11 +96,7 @@ fn run(options: Options) {
     fail bad_line(file, changes.withdrawn[e.barcode], e.text())
   }
 
-  for names in spellings.look_alikes(desk) {
-    quoted = names.map(name => "\"{name}\"").join(", ")
-    warnings.push("these look alike, but count as different editions: {quoted}")
-  }
-
+  warnings += spellings.warnings(desk)
   for warning in warnings { print_message("warning: {warning}") }
 
   io.with_stdout(printer => printer(report.render(desk, allocation))) catch e {

@@ -953,3 +953,43 @@ test "just the names that look the same get a warning, and each is still served"
     for name in ["copies.csv", "requests.csv"] { expect read_file("tue/{name}") == read_file(name) }
   })
 }
+
+// Runs a test's commands on records that get each kind of warning, and have a stranded student.
+fn with_every_warning(scene: fn()) {
+  with_demo(() => {
+    write_records(
+      "C\u{ad}1,8e\nC1,8E\n",
+      "math,8e\n\"fine\nart\",art\n",
+      "a\u{200b}l,math\nal,math\nbo,math\n",
+      "bo,C1,collected\nal,C\u{ad}1,reserved\n",
+    )
+    scene()
+  })
+}
+
+test "the warnings are of rows, students, barcodes and editions, as the events left them"
+    with scenarios {
+  rows = span_warning("courses.csv", 3, 4)
+  stranded = "allocate: 1 student is stranded\n"
+  with_every_warning(() => {
+    result = run_events(all_files, "cancel,a\u{200b}l,,\"\n\"\nrequest,a\u{200b}l,,math\n")
+    expect result.exit_code == 1
+    expect result.stderr
+      == rows
+        + span_warning("events.csv", 2, 3)
+        + name_warning("students", ["al", "a<U+200B>l"])
+        + name_warning("barcodes", ["C<U+00AD>1", "C1"])
+        + name_warning("editions", ["8e", "8E"])
+        + stranded
+    expect run_events(all_files, "cancel,al,,\nwithdraw,,C\u{ad}1,\n").stderr
+      == rows + name_warning("editions", ["8E", "8e"]) + stranded
+  })
+}
+
+test "a refused run prints no warning" with scenarios {
+  with_every_warning(() => {
+    expect run_events(all_files, "cancel,cy,,\n") == refusal(2, "cy has no request")
+    expect run_events(all_files, "withdraw,,C\u{ad}1,\n")
+      == refusal(2, "copy C\u{ad}1 is reserved for al, and no other copy can replace it")
+  })
+}

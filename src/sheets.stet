@@ -209,13 +209,14 @@ fn find_column(header: [Text], column: Str, line: Int) -> Int fails BadLine {
   header.find_where(name => unpadded(name) == column) else fail missing_column(column, line)
 }
 
-// Drops the spaces and invisible marks around a cell, which often come with pasted text. A
-// variation selector isn't a format character, so it stays with its letter.
+// Drops the spaces and invisible marks around a cell, which often come with pasted text.
 fn unpadded(cell: Str) -> Str {
-  unicode.trim_where(cell, character => {
-    character.is_space()
-      or (unicode.is_default_ignorable(character) and unicode.category(character) is :format)
-  })
+  unicode.trim_where(cell, character => character.is_space() or is_invisible_mark(character))
+}
+
+// A variation selector isn't a format character, so it stays with its letter.
+pub fn is_invisible_mark(character: Char) -> Bool {
+  unicode.is_default_ignorable(character) and unicode.category(character) is :format
 }
 
 fn missing_column(column: Str, line: Int) -> BadLine {

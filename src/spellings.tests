@@ -3,7 +3,7 @@ fn look_alikes_among(owned: List<Text>, accepted: List<Text>) -> List<List<Text>
   var desk = Desk.new()
   for at, edition in owned { desk.add_copy("c{at}", edition) }
   for at, edition in accepted { desk.accept_edition("k{at}", edition) }
-  look_alikes(desk)
+  similar_editions(desk)
 }
 
 test "names that differ in hyphens, spaces or case look alike, in either file" {

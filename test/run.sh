@@ -66,10 +66,12 @@ done
 expect_exit 0 sh -c 'cat copies | "$PROGRAM" /dev/stdin courses requests reservations --save piped/'
 diff copies piped/copies.csv
 
-# A warning changes neither the report nor the exit code, even if it can't be written.
-printf 'other,8-E\n' >> courses
-expect_exit 0 sh -c '"$PROGRAM" copies courses requests reservations 2> /dev/full'
+# A warning doesn't change the report, the exit code or the saved files, even if it can't be written.
+printf '"other\ncourse",8-E\n' >> courses
+expect_exit 0 sh -c '"$PROGRAM" copies courses requests reservations --save warned 2> /dev/full'
 diff expected out
+diff courses warned/courses.csv
+diff piped/reservations.csv warned/reservations.csv
 
 expect_exit 0 "$PROGRAM" --help
 expect_text out usage
