@@ -156,3 +156,25 @@ test "an allocation that's out of date can't give out a copy that's been withdra
   records.remove_copies(Set.of(["c9"]))
   expect records_after(records, outdated) fails :unknown_copy("c9")
 }
+
+// Bo asks for this course, and the desk has only a calculus copy.
+fn calculus_desk(course: Str) -> Desk {
+  var records = Desk.new()
+  records.add_copy("C1", "calc-8e")
+  records.accept_edition("math", "calc-8e")
+  records.accept_edition("biology", "bio-3e")
+  records.add_request("bo", course)
+  records
+}
+
+test "an allocation that's out of date can't give out a copy for a course that's been left since" {
+  outdated = allocate(calculus_desk("math"))
+  var today = Counter.new(calculus_desk("math"))
+  today.cancel("bo")
+  today.request("bo", "biology")
+  outcome = (describe_reservations(records_after(today.desk(), outdated)).join(", ")) catch e {
+    "{e}"
+  }
+
+  expect outcome == "bo's course doesn't accept copy C1"
+}
