@@ -109,6 +109,14 @@ pub fn records_after(records: Desk, allocation: Allocation) -> Desk fails BadRec
     rules.is_in_request_order(records, result.reservations.keys())
   }
 
+  // Whatever the allocation, nobody gets an unacceptable copy that they didn't already hold.
+  claim if succeeds {
+    every student, held in result.reservations {
+      rules.is_acceptable(records, student, held.barcode)
+        or records.reservations.get(student) == held
+    }
+  }
+
   var after = records.without_reservations()
   for student, _ in records.requests {
     invariant has_same_requests(records, after), stocks_every_reservation(after)
