@@ -19,6 +19,7 @@
 12. A run never removes or changes its inputs, or a folder that another run saved, whatever the disk does, and a save never replaces anything. A run that can't tell whether a folder is its own leaves it, and says so. That outranks cleaning up.
 13. Once a copy has been withdrawn, nobody is sent to collect it, that day or from the saved records.
 14. A warning never changes the report, the exit code or the saved files.
+15. Recording an allocation never gives me an unacceptable copy that I didn't already hold, and never refuses the allocation made for those same records.
 
 ## Other rules
 - A request for a course that isn't listed is refused, since it's probably a typo. A course may accept an edition that the desk doesn't own, or list one twice.

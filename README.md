@@ -155,7 +155,9 @@ fn main() {
 
 The `add_` methods fail with a `BadRecord` for a duplicate or an unknown name. `allocate` doesn't fail when students are stranded, so look at `stranded`: they still hold their copies, but aren't in `assignments`.
 
-`records_after` returns the records as they stand after an allocation. A `Counter` has the six events, as `request`, `collect`, `return_copy`, `exchange`, `cancel` and `withdraw`. A refused request fails with a `BadRecord`, and any other refused event with a `BadEvent`. `desk()` copies the records, so call it after a day's events and not after each one.
+`records_after` returns the records as they stand after an allocation. If that was made for other records, it fails with a `BadRecord` rather than reserve a copy that's gone, that's promised twice or that the student's course doesn't accept. It skips the assignment of a student who has since left the line or collected a copy.
+
+A `Counter` has the six events, as `request`, `collect`, `return_copy`, `exchange`, `cancel` and `withdraw`. A refused request fails with a `BadRecord`, and any other refused event with a `BadEvent`. `desk()` copies the records, so call it after a day's events and not after each one.
 
 After `withdraw`, a reservation for that copy stays in the records until an allocation moves it, though the copy is gone from `copies`. If no reshuffle can replace it, `allocate` fails with a `NoReplacement`, which has the student and the barcode. That's its only failure. Apply more events and try again, or start a new `Counter` from the earlier `Desk` and leave that withdrawal out.
 
@@ -194,6 +196,7 @@ A *holder* is a student who has a reservation, collected or not. An *arrangement
 
 **Proved of the records after an allocation.**
 - `records_after` never refuses what `allocate` returned for the same records.
+- Whatever allocation it's given, nobody gets an unacceptable copy that they didn't already hold. It fails if an assignment that it would record is unacceptable.
 - The copies, courses and requests are as they were. Each assigned student has their assigned copy, as reserved unless they've collected it, and a stranded student's reservation is as it was. Nobody else has one, and they're in request order.
 - Allocated again, those records have the same students served, waiting and stranded.
 

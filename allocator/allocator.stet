@@ -103,6 +103,7 @@ pub fn allocate(records: Desk) -> Allocation fails NoReplacement {
 // It can only fail if the allocation was made for other records.
 pub fn records_after(records: Desk, allocation: Allocation) -> Desk fails BadRecord {
   claim if can_be_recorded(records, allocation) { succeeds }
+  claim if succeeds { reserves_acceptable_copies(records, allocation) }
   claim if succeeds { stands_after(records, allocation, result) }
   claim if succeeds { stocks_every_reservation(result) }  // Nobody is sent for a withdrawn copy.
   claim if succeeds {
@@ -131,6 +132,11 @@ pub fn records_after(records: Desk, allocation: Allocation) -> Desk fails BadRec
     }
 
     if allocation.assignments.get(student) is some(barcode) and not records.has_collected(student) {
+      // `add_reservation` refuses a copy that the desk doesn't own.
+      if records.copies.has(barcode) and not records.can_use(student, barcode) {
+        fail :unacceptable_copy(barcode, student)
+      }
+
       after.add_reservation(student, barcode, :reserved)
     } else if records.reservations.get(student) is some(held) {
       after.add_reservation(student, held.barcode, held.status)

@@ -178,3 +178,20 @@ test "an allocation that's out of date can't give out a copy for a course that's
 
   expect outcome == "bo's course doesn't accept copy C1"
 }
+
+test "an unacceptable assignment is refused even if that copy is already reserved for its student" {
+  outdated = allocate(calculus_desk("math"))
+  var records = calculus_desk("biology")
+  records.add_reservation("bo", "C1", :reserved)
+  expect records_after(records, outdated) fails :unacceptable_copy("C1", "bo")
+  expect describe_reservations(records_after(records, allocate(records))) == ["bo C1 reserved"]
+}
+
+test "an unacceptable assignment that wouldn't be recorded isn't refused" {
+  outdated = allocate(calculus_desk("math"))
+  var records = calculus_desk("biology")
+  records.add_reservation("bo", "C1", :collected)
+  expect describe_reservations(records_after(records, outdated)) == ["bo C1 collected"]
+  records.swap_remove_student("bo")
+  expect records_after(records, outdated).reservations.is_empty()
+}

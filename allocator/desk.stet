@@ -30,6 +30,7 @@ pub type BadRecord =
   | unknown_copy(barcode: Text)
   | second_reservation(student: Text)
   | already_promised(barcode: Text, holder: Text)
+  | unacceptable_copy(barcode: Text, student: Text)
 
 BadRecord is Shown {
   fn text(self) -> Text {
@@ -41,6 +42,7 @@ BadRecord is Shown {
       :unknown_copy(barcode) => "there's no copy with the barcode {barcode}"
       :second_reservation(student) => "{student} already has a reservation"
       :already_promised(barcode, holder) => "copy {barcode} is already promised to {holder}"
+      :unacceptable_copy(barcode, student) => "{student}'s course doesn't accept copy {barcode}"
     }
   }
 }

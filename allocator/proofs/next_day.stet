@@ -23,9 +23,18 @@ spec fn stands_after(records: Desk, allocation: Allocation, after: Desk) -> Bool
   }
 }
 
-// Each reservation would be for a copy that the desk owns, and no two for the same one.
+// An assignment isn't recorded if its student has left the line, or has collected a copy.
+spec fn reserves_acceptable_copies(records: Desk, allocation: Allocation) -> Bool {
+  every student, barcode in allocation.assignments {
+    if records.requests.has(student) and not records.has_collected(student) {
+      rules.is_acceptable(records, student, barcode)
+    }
+  }
+}
+
+// Each reservation would also be for a copy that the desk owns, and no two for the same one.
 spec fn can_be_recorded(records: Desk, allocation: Allocation) -> Bool {
-  every student, _ in records.requests {
+  reserves_acceptable_copies(records, allocation) and every student, _ in records.requests {
     if reservation_after(records, allocation, student) is some(held) {
       records.copies.has(held.barcode) and every other, _ in records.requests {
         other == student or reservation_after(records, allocation, other)?.barcode != held.barcode
