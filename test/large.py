@@ -16,7 +16,7 @@ NAMES = ["copies.csv", "courses.csv", "requests.csv", "reservations.csv"]
 
 
 def write_csv(name, header, rows):
-    with open(name, "w") as file:
+    with open(name, "w", encoding="utf-8") as file:
         file.write("\n".join([header] + [",".join(row) for row in rows]) + "\n")
 
 
@@ -236,6 +236,21 @@ def flood(shape, rng, copies, courses, requests, reservations):
     check_next_day(shape, today)
 
 
+def warned_of_everything():
+    """Each copy has a note of two lines, and each student and barcode has a look-alike."""
+    pairs = range(STUDENTS // 2)
+    names = [f"s{mark}{i}" for i in pairs for mark in ["", "\u200e"]]
+    write_records({}, {"math": ["8e"]}, {name: "math" for name in names}, {})
+    write_csv("copies.csv", "barcode,edition,note", [(name, "8e", '"wet\nand torn"') for name in names])
+    result = launch("warned of everything", NAMES)
+    assert result.returncode == 0 and result.stdout.startswith(f"Assignments: {len(names)}\n")
+
+    expected = [f"copies.csv:{2 * i + 2}: a quote continues this row to line {2 * i + 3}" for i in range(len(names))]
+    for kind in ["students", "barcodes"]:
+        expected += [f'these look alike, but count as different {kind}: "s{i}", "s<U+200E>{i}"' for i in pairs]
+    assert result.stderr.splitlines() == [f"allocate: warning: {warning}" for warning in expected]
+
+
 one_long_chain()
 one_popular_book()
 tangled_campus()
@@ -245,3 +260,4 @@ busy_day("busy campus", random.Random(3), *draw_campus(random.Random(1), 0.6))
 busy_day("busy changed campus", random.Random(4), *draw_changed_campus(random.Random(2)))
 flood("flooded campus", random.Random(5), *draw_campus(random.Random(1), 0.6))
 flood("flooded changed campus", random.Random(6), *draw_changed_campus(random.Random(2), 0.6))
+warned_of_everything()
