@@ -1,8 +1,7 @@
 # Notes
 
 ## Open questions about the spec
-- What should happen when a reserved copy is withdrawn, and no reshuffle can replace it? The ticket doesn't say. Making its student wait would break rule 1, and stranding them with it would break rule 10 or 13. So the withdrawal is refused, and names the student. The desk can record it once a copy is free, or together with a `cancel`, which costs the student their place. Should they wait in their place instead? Rule 1 and SPEC.md would then need an exception.
-- Can a copy be withdrawn while it's collected, as when a student loses it? That would break rule 2, so it's refused. The desk records a `return` first, or an `exchange` if the student still wants a book.
+- Should the check for a joined row also cover a needed column in the middle cell? Under `student,event,barcode,course` with no line break, the row `,withdraw,C1,` still vanishes, since its blank first cell leaves `course` as it was. That follows the owner's rule, and README.md lists it as a limit.
 
 ## Rules that must always hold
 1. If I was promised a book, and haven't canceled or returned it, I still have one afterward: an acceptable one, or else my own, and then the desk is told that I'm stranded.
@@ -35,6 +34,7 @@
 - All four files are required, with their headers, even if there are no reservations yet. Leaving that file out by mistake would give promised copies away.
 - A student who has collected an unacceptable copy is stranded. Those with an uncollected one are taken in request order. Each gets an acceptable copy if some arrangement gives one to them and to those already replaced, while every other holder has an acceptable copy or their own, and collected copies stay put. Otherwise they're stranded. Newcomers play no part in this.
 - A student whose reserved copy is withdrawn has none of their own to keep, so they go ahead of the holders of unacceptable copies, even if that strands an earlier request.
+- A withdrawal is refused if no reshuffle can replace its reserved copy, since a promise is kept, or if the copy is collected, since a collected copy never moves.
 - Whether a withdrawn copy can be replaced is judged after all of the day's events, so a later return or cancellation can allow it, and a later collection or withdrawal can prevent it. Its students are taken in request order. The refusal gives the line that withdrew the copy of the first one who can't be served.
 - Everyone who isn't stranded gets the answer that they'd get if the stranded students and their copies weren't on file.
 - The report's last section, "Stranded", is printed only if someone is. Standard error then says how many, and the command exits with 1, or with 3 if its output was lost.

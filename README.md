@@ -217,4 +217,5 @@ A *holder* is a student who has a reservation, collected or not. An *arrangement
 - Speed. 50,000 students take about a second or less, if each course accepts a few editions. A million, in courses that overlap at random, take about a minute and 750 MB. The time also grows with the editions that a course accepts: 50,000 students in one course took 3 seconds with 2,000 editions, and over a minute with 50,000.
 - Speed when students are stranded. 50,000 students, of whom about 10,000 hold unacceptable copies after 500 courses changed their lists, take about half a second, and up to 3 seconds if no copy is free. The time grows with those holders times the promised copies: 400,000 students who all had to exchange editions took 47 seconds.
 - Speed with events. 50,000 students and 50,000 events, with a save, take about a quarter of a second. An event takes constant time, so the slow cases are the two above.
+- Speed with warnings. 50,000 students and 100,000 warnings take under a second.
 - Speed with withdrawals. 50,000 students and 20,000 withdrawals, with a save, take under a second. If anyone is stranded, the holders of withdrawn copies add to that slow case: 400,000 students and 170,000 withdrawals then took 36 seconds, and otherwise 3.
