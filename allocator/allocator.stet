@@ -126,6 +126,12 @@ pub fn records_after(records: Desk, allocation: Allocation) -> Desk fails BadRec
         == if _rest.has(other) { none } else { reservation_after(records, allocation, other) }
     }
 
+    invariant every other, barcode in allocation.assignments {
+      if after.reservations.has(other) and not records.has_collected(other) {
+        rules.is_acceptable(records, other, barcode)
+      }
+    }
+
     invariant rules.is_in_request_order(records, after.reservations.keys())
     invariant every earlier, _ in after.reservations {
       rules.turn(records, earlier) < records.requests.size - _rest.size()
