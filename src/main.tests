@@ -6,16 +6,38 @@ import tasks
 import server/scenarios {
   CommandResult, main_host, read_file, run_command, start_command, write_file,
 }
+import ./saving { max_disk_calls }
 
 const all_files = "copies.csv courses.csv requests.csv reservations.csv"
 const demo: [(Str, [u8])] = embed "../demo/"
 
+// Runs a test's commands on a machine that starts with no files.
+fn with_machine(scene: fn()) { scenarios.run(main, autostart: false, scene) }
+
 // Runs a test's commands on a machine that starts with the demo's files.
 fn with_demo(scene: fn()) {
-  scenarios.run(main, autostart: false, () => {
+  with_machine(() => {
     for (name, contents) in demo { write_file(name, contents) }
     scene()
   })
+}
+
+// Writes the four files, with these rows below their headers.
+fn write_records(copies: Str, courses: Str, requests: Str, reservations: Str) {
+  write_file("copies.csv", "barcode,edition\n{copies}")
+  write_file("courses.csv", "course,edition\n{courses}")
+  write_file("requests.csv", "student,course\n{requests}")
+  write_file("reservations.csv", "student,barcode,status\n{reservations}")
+}
+
+// Runs the command with these rows of events, in events.csv.
+fn run_events(arguments: Str, rows: Str) -> CommandResult {
+  write_file("events.csv", "event,student,barcode,course\n{rows}")
+  run_command("{arguments} --events events.csv")
+}
+
+fn refusal(file: Str, line: Int, problem: Str) -> CommandResult {
+  CommandResult { exit_code: 2, stderr: "allocate: {file}:{line}: {problem}\n" }
 }
 
 test "the demo prints its assignments, its moves and who's waiting" with scenarios {
@@ -74,8 +96,7 @@ test "invisible padding doesn't turn a collected copy into a second one" with sc
     write_file("copies.csv", "barcode,edition\nB201,biology-3e\nB201\u{a0},biology-3e\n")
     write_file("requests.csv", "student,course\ncy,BIO100\nfay,BIO100\n")
     write_file("reservations.csv", "student,barcode,status\ncy,B201,collected\n")
-    stderr = "allocate: copies.csv:3: copy B201 is listed twice\n"
-    expect run_command(all_files) == CommandResult { exit_code: 2, stderr }
+    expect run_command(all_files) == refusal("copies.csv", 3, "copy B201 is listed twice")
   })
 }
 
@@ -84,44 +105,42 @@ test "ditto marks in a column of notes can't hide a reservation" with scenarios 
   with_demo(() => {
     rows = "ann,C101,reserved,by phone\nbo,C102,reserved,{ditto}\nfay,B201,collected,{ditto}\n"
     write_file("reservations.csv", "student,barcode,status,note\n{rows}")
-    stderr = "allocate: reservations.csv:3: a quote here joins lines that look like separate rows\n"
-    expect run_command(all_files) == CommandResult { exit_code: 2, stderr }
+    expect run_command(all_files)
+      == refusal("reservations.csv", 3, "a quote here joins lines that look like separate rows")
   })
 }
 
 test "a header that's repeated, as in two joined exports, doesn't become a student" with scenarios {
-  with_demo(() => {
-    write_file("copies.csv", "barcode,edition\nC1,calc-8e\nbarcode,edition\nC2,calc-8e\n")
-    write_file("courses.csv", "course,edition\nMATH110,calc-8e\ncourse,edition\nMATH120,calc-8e\n")
-    write_file("requests.csv", "student,course\nann,MATH110\nstudent,course\nbo,MATH120\n")
-    write_file("reservations.csv", "student,barcode,status\n")
-    stderr = "allocate: copies.csv:3: this row repeats the header\n"
-    expect run_command(all_files) == CommandResult { exit_code: 2, stderr }
+  with_machine(() => {
+    write_records(
+      "C1,calc-8e\nbarcode,edition\nC2,calc-8e\n",
+      "MATH110,calc-8e\ncourse,edition\nMATH120,calc-8e\n",
+      "ann,MATH110\nstudent,course\nbo,MATH120\n",
+      "",
+    )
+    expect run_command(all_files) == refusal("copies.csv", 3, "this row repeats the header")
   })
 }
 
-const warning = "allocate: warning: these look alike, but count as different editions:"
-
 test "an ISBN with and without hyphens gets a warning, and is still two editions" with scenarios {
-  with_demo(() => {
-    write_file("copies.csv", "barcode,edition\nC1,978-0-13-468599-1\nC2,calc-8e\n")
-    write_file("courses.csv", "course,edition\nMATH110,9780134685991\nMATH120,calc-8e\n")
-    write_file("requests.csv", "student,course\nann,MATH110\nbo,MATH120\n")
-    write_file("reservations.csv", "student,barcode,status\n")
+  with_machine(() => {
+    write_records(
+      "C1,978-0-13-468599-1\nC2,calc-8e\n",
+      "MATH110,9780134685991\nMATH120,calc-8e\n",
+      "ann,MATH110\nbo,MATH120\n",
+      "",
+    )
     stdout = "Assignments: 1\n  bo  C2  calc-8e  new\n\nMoves: 0\n\nWaiting: 1\n  ann  MATH110\n"
-    stderr = "{warning} \"978-0-13-468599-1\", \"9780134685991\"\n"
+    stderr = name_warning("editions", ["978-0-13-468599-1", "9780134685991"])
     expect run_command(all_files) == CommandResult { stdout, stderr }
   })
 }
 
 test "so do two spellings among the copies" with scenarios {
-  with_demo(() => {
-    write_file("copies.csv", "barcode,edition\nC1,calc-8e\nC2,Calc 8E\n")
-    write_file("courses.csv", "course,edition\nMATH110,calc-8e\n")
-    write_file("requests.csv", "student,course\nann,MATH110\nbo,MATH110\n")
-    write_file("reservations.csv", "student,barcode,status\n")
+  with_machine(() => {
+    write_records("C1,calc-8e\nC2,Calc 8E\n", "MATH110,calc-8e\n", "ann,MATH110\nbo,MATH110\n", "")
     stdout = "Assignments: 1\n  ann  C1  calc-8e  new\n\nMoves: 0\n\nWaiting: 1\n  bo  MATH110\n"
-    stderr = "{warning} \"calc-8e\", \"Calc 8E\"\n"
+    stderr = name_warning("editions", ["calc-8e", "Calc 8E"])
     expect run_command(all_files) == CommandResult { stdout, stderr }
   })
 }
@@ -133,9 +152,9 @@ test "each warning is one whole line, however long or odd its spellings are" wit
     write_file("copies.csv", "barcode,edition\n{rows}")
     write_file("reservations.csv", "student,barcode,status\n")
     spans = span_warning("copies.csv", 2, 3) + span_warning("copies.csv", 5, 6)
-    odd = `"a\x0a\x1bb", "A\x0a\x1bb"`
+    odd = name_warning("editions", [`a\x0a\x1bb`, `A\x0a\x1bb`])
     expect run_command(all_files).stderr
-      == "{spans}{warning} {odd}\n{warning} \"{long}\", \"{long}-\"\n"
+      == spans + odd + name_warning("editions", [long, "{long}-"])
   })
 }
 
@@ -157,22 +176,12 @@ test "those who collected a dropped edition are stranded, and the others are ser
       bo   C2  calc-7e  collected
 
     """
-  with_demo(() => {
-    write_file(
-      "copies.csv",
-      "barcode,edition\nC1,calc-7e\nC2,calc-7e\nC3,calc-8e\nB1,bio-3e\nB2,bio-4e\n",
-    )
-    write_file(
-      "courses.csv",
-      "course,edition\nMATH110,calc-8e\nBIO100,bio-3e\nBIO100,bio-4e\nBIO200,bio-3e\n",
-    )
-    write_file(
-      "requests.csv",
-      "student,course\nann,MATH110\nbo,MATH110\ncy,BIO100\ndi,BIO200\neve,MATH110\n",
-    )
-    write_file(
-      "reservations.csv",
-      "student,barcode,status\nbo,C2,collected\nann,C1,collected\ncy,B1,reserved\n",
+  with_machine(() => {
+    write_records(
+      "C1,calc-7e\nC2,calc-7e\nC3,calc-8e\nB1,bio-3e\nB2,bio-4e\n",
+      "MATH110,calc-8e\nBIO100,bio-3e\nBIO100,bio-4e\nBIO200,bio-3e\n",
+      "ann,MATH110\nbo,MATH110\ncy,BIO100\ndi,BIO200\neve,MATH110\n",
+      "bo,C2,collected\nann,C1,collected\ncy,B1,reserved\n",
     )
     stderr = "allocate: 2 students are stranded\n"
     expect run_command(all_files) == CommandResult { exit_code: 1, stdout, stderr }
@@ -192,11 +201,13 @@ test "a stranded student's copy doesn't go to someone who could use it" with sce
       ann  C1  calc-7e  reserved
 
     """
-  with_demo(() => {
-    write_file("copies.csv", "barcode,edition\nC1,calc-7e\n")
-    write_file("courses.csv", "course,edition\nMATH110,calc-8e\nMATH090,calc-7e\n")
-    write_file("requests.csv", "student,course\nbo,MATH090\nann,MATH110\n")
-    write_file("reservations.csv", "student,barcode,status\nann,C1,reserved\n")
+  with_machine(() => {
+    write_records(
+      "C1,calc-7e\n",
+      "MATH110,calc-8e\nMATH090,calc-7e\n",
+      "bo,MATH090\nann,MATH110\n",
+      "ann,C1,reserved\n",
+    )
     stderr = "allocate: 1 student is stranded\n"
     expect run_command(all_files) == CommandResult { exit_code: 1, stdout, stderr }
   })
@@ -218,11 +229,13 @@ test "a replaced copy goes to a newcomer, and a stranded one doesn't" with scena
       bo  C2  calc-7e  reserved
 
     """
-  with_demo(() => {
-    write_file("copies.csv", "barcode,edition\nC1,calc-7e\nC2,calc-7e\nC3,calc-8e\n")
-    write_file("courses.csv", "course,edition\nMATH110,calc-8e\nMATH090,calc-7e\n")
-    write_file("requests.csv", "student,course\ncy,MATH110\nann,MATH110\nbo,MATH110\ndi,MATH090\n")
-    write_file("reservations.csv", "student,barcode,status\nbo,C2,reserved\nann,C1,reserved\n")
+  with_machine(() => {
+    write_records(
+      "C1,calc-7e\nC2,calc-7e\nC3,calc-8e\n",
+      "MATH110,calc-8e\nMATH090,calc-7e\n",
+      "cy,MATH110\nann,MATH110\nbo,MATH110\ndi,MATH090\n",
+      "bo,C2,reserved\nann,C1,reserved\n",
+    )
     stderr = "allocate: 1 student is stranded\n"
     expect run_command(all_files) == CommandResult { exit_code: 1, stdout, stderr }
   })
@@ -245,13 +258,12 @@ test "a later holder's copy can't replace an earlier one's if that leaves them n
       ann  C7  calc-7e  reserved
 
     """
-  with_demo(() => {
-    write_file("copies.csv", "barcode,edition\nC7,calc-7e\nC8,calc-8e\nC9,calc-9e\n")
-    write_file("courses.csv", "course,edition\nMATH110,calc-9e\nMATH120,calc-8e\nMATH120,calc-9e\n")
-    write_file("requests.csv", "student,course\nann,MATH110\nbo,MATH110\ncy,MATH120\n")
-    write_file(
-      "reservations.csv",
-      "student,barcode,status\nann,C7,reserved\nbo,C8,reserved\ncy,C9,reserved\n",
+  with_machine(() => {
+    write_records(
+      "C7,calc-7e\nC8,calc-8e\nC9,calc-9e\n",
+      "MATH110,calc-9e\nMATH120,calc-8e\nMATH120,calc-9e\n",
+      "ann,MATH110\nbo,MATH110\ncy,MATH120\n",
+      "ann,C7,reserved\nbo,C8,reserved\ncy,C9,reserved\n",
     )
     stderr = "allocate: 1 student is stranded\n"
     expect run_command(all_files) == CommandResult { exit_code: 1, stdout, stderr }
@@ -275,13 +287,12 @@ test "a later holder may be given another copy, ahead of their turn, to free the
       bo  C6  calc-6e  reserved
 
     """
-  with_demo(() => {
-    write_file("copies.csv", "barcode,edition\nC6,calc-6e\nC7,calc-7e\nC8,calc-8e\nC9,calc-9e\n")
-    write_file("courses.csv", "course,edition\nMATH110,calc-8e\nMATH120,calc-9e\n")
-    write_file("requests.csv", "student,course\nann,MATH110\nbo,MATH120\ncy,MATH120\n")
-    write_file(
-      "reservations.csv",
-      "student,barcode,status\nann,C7,reserved\nbo,C6,reserved\ncy,C8,reserved\n",
+  with_machine(() => {
+    write_records(
+      "C6,calc-6e\nC7,calc-7e\nC8,calc-8e\nC9,calc-9e\n",
+      "MATH110,calc-8e\nMATH120,calc-9e\n",
+      "ann,MATH110\nbo,MATH120\ncy,MATH120\n",
+      "ann,C7,reserved\nbo,C6,reserved\ncy,C8,reserved\n",
     )
     stderr = "allocate: 1 student is stranded\n"
     expect run_command(all_files) == CommandResult { exit_code: 1, stdout, stderr }
@@ -291,8 +302,8 @@ test "a later holder may be given another copy, ahead of their turn, to free the
 test "bad input exits with 2, and says where it is" with scenarios {
   with_demo(() => {
     write_file("reservations.csv", "student,barcode,status\nann,C102,reserved\nbo,C102,reserved\n")
-    stderr = "allocate: reservations.csv:3: copy C102 is already promised to ann\n"
-    expect run_command(all_files) == CommandResult { exit_code: 2, stderr }
+    expect run_command(all_files)
+      == refusal("reservations.csv", 3, "copy C102 is already promised to ann")
     expect run_command("copies.csv courses.csv requests.csv x")
       == CommandResult { exit_code: 2, stderr: "allocate: x: no such file or folder\n" }
   })
@@ -316,7 +327,7 @@ test "a reader that goes away ends the tool with 141" with scenarios {
 
 // Runs a test's commands on Monday's records, which have extra columns.
 fn with_monday(scene: fn()) {
-  with_demo(() => {
+  with_machine(() => {
     write_file("copies.csv", "barcode,edition,shelf\nC1,calc-7e,A\nC2,calc-8e,A\nB1,bio-3e,B\n")
     write_file(
       "courses.csv",
@@ -347,16 +358,14 @@ test "the report describes the desk after its events" with scenarios {
     """
   with_monday(() => {
     rows = "collect,ann,C1,\nreturn,,B1,\nrequest,bo,,BIO100\n"
-    write_file("events.csv", "event,student,barcode,course\n{rows}")
-    expect run_command("{all_files} --events events.csv") == CommandResult { stdout }
+    expect run_events(all_files, rows) == CommandResult { stdout }
   })
 }
 
 test "a refused event is bad input, and nothing is reported" with scenarios {
   with_monday(() => {
-    write_file("events.csv", "event,student,barcode,course\ncollect,ann,C1,\ncancel,ann,,\n")
-    stderr = "allocate: events.csv:3: ann has already collected copy C1\n"
-    expect run_command("{all_files} --events events.csv") == CommandResult { exit_code: 2, stderr }
+    expect run_events(all_files, "collect,ann,C1,\ncancel,ann,,\n")
+      == refusal("events.csv", 3, "ann has already collected copy C1")
   })
 }
 
@@ -415,9 +424,7 @@ test "Monday's records carry over to Tuesday, and with Tuesday's events to Wedne
     expect run_command(files_in("tue")) == CommandResult { stdout: overnight }
 
     rows = "collect,ann,C2,\nreturn,,B1,\nrequest,bo,,BIO100\nrequest,eve,,MATH110\ncancel,cy,,\n"
-    write_file("tuesday.csv", "event,student,barcode,course\n{rows}")
-    expect run_command("{files_in("tue")} --events tuesday.csv --save wed")
-      == CommandResult { stdout: tuesday }
+    expect run_events("{files_in("tue")} --save wed", rows) == CommandResult { stdout: tuesday }
     expect run_command("{all_files} --save wed")
       == CommandResult { exit_code: 2, stderr: "allocate: wed: something already has that name\n" }
     expect run_command(files_in("wed")) == CommandResult { stdout: tuesday.replace("new", "kept") }
@@ -440,13 +447,12 @@ test "an exchange replaces a dropped edition, and the save happens though someon
   tomorrow =
     "Assignments: 2\n  bo  C3  calc-8e  kept\n  di  C1  calc-6e  kept\n\nMoves: 0\n\n{rest}"
   stderr = "allocate: 1 student is stranded\n"
-  with_demo(() => {
-    write_file("copies.csv", "barcode,edition\nC1,calc-6e\nC2,calc-6e\nC3,calc-8e\n")
-    write_file("courses.csv", "course,edition\nMATH110,calc-8e\nMATH090,calc-6e\n")
-    write_file("requests.csv", "student,course\nann,MATH110\nbo,MATH110\n\"Lee, Cy\",MATH110\n")
-    write_file(
-      "reservations.csv",
-      "student,barcode,status\nbo,C1,collected\n\"Lee, Cy\",C2,reserved\n",
+  with_machine(() => {
+    write_records(
+      "C1,calc-6e\nC2,calc-6e\nC3,calc-8e\n",
+      "MATH110,calc-8e\nMATH090,calc-6e\n",
+      "ann,MATH110\nbo,MATH110\n\"Lee, Cy\",MATH110\n",
+      "bo,C1,collected\n\"Lee, Cy\",C2,reserved\n",
     )
     write_file(
       "events.csv",
@@ -468,8 +474,7 @@ test "a reservation's extra cells last through a move or an exchange, but not pa
   with_monday(() => {
     header = "status,note,barcode,student"
     write_file("reservations.csv", "{header}\ncollected,by phone,B1,bo\nreserved,urgent,C1,ann\n")
-    write_file("events.csv", "event,student,barcode,course\n{rows}")
-    expect run_command("{all_files} --events events.csv --save tue").exit_code == 0
+    expect run_events("{all_files} --save tue", rows).exit_code == 0
     (ann, cy) = ("reserved,urgent,C2,ann", "reserved,,C1,cy")
     expect read_file("tue/reservations.csv")
       == if rows.contains("return") {
@@ -482,8 +487,7 @@ test "a reservation's extra cells last through a move or an exchange, but not pa
 
 test "nothing is saved after a refused event" with scenarios {
   with_monday(() => {
-    write_file("events.csv", "event,student,barcode,course\ncancel,eve,,\n")
-    expect run_command("{all_files} --events events.csv --save tue").exit_code == 2
+    expect run_events("{all_files} --save tue", "cancel,eve,,\n").exit_code == 2
     expect run_command("{all_files} --save tue").exit_code == 0
   })
 }
@@ -571,9 +575,6 @@ fn mend_disk() {
   main_host().edit_disk(disk => { disk.failing_calls = [] })
 }
 
-// A run that saves makes fewer calls to the disk than this.
-const max_disk_calls = 130
-
 test "whenever the disk fails, a run leaves its inputs and an earlier run's folder" with scenarios {
   failures = each(1, 2, max_disk_calls)
   with_monday(() => {
@@ -656,33 +657,16 @@ test "a save doesn't clear away a killed one's file that is its own input" with 
   })
 }
 
-// Writes the four files, with these rows below their headers.
-fn write_records(copies: Str, courses: Str, requests: Str, reservations: Str) {
-  write_file("copies.csv", "barcode,edition\n{copies}")
-  write_file("courses.csv", "course,edition\n{courses}")
-  write_file("requests.csv", "student,course\n{requests}")
-  write_file("reservations.csv", "student,barcode,status\n{reservations}")
-}
-
-fn run_events(arguments: Str, rows: Str) -> CommandResult {
-  write_file("events.csv", "event,student,barcode,course\n{rows}")
-  run_command("{arguments} --events events.csv")
-}
-
-fn refusal(line: Int, problem: Str) -> CommandResult {
-  CommandResult { exit_code: 2, stderr: "allocate: events.csv:{line}: {problem}\n" }
-}
-
 test "a withdrawn copy goes to nobody, that day or from the saved records" with scenarios {
   stdout = "Assignments: 1\n  ann  C2  calc-8e  new\n\nMoves: 0\n\nWaiting: 1\n  bo  MATH110\n"
-  with_demo(() => {
+  with_machine(() => {
     write_records("", "MATH110,calc-8e\n", "ann,MATH110\nbo,MATH110\n", "")
     write_file("copies.csv", "barcode,edition,shelf\nC1,calc-8e,A\nC2,calc-8e,B\n")
     expect run_events("{all_files} --save tue", "withdraw,,C1,\n") == CommandResult { stdout }
     expect read_file("tue/copies.csv") == "barcode,edition,shelf\nC2,calc-8e,B\n"
     expect run_command(files_in("tue")) == CommandResult { stdout: stdout.replace("new", "kept") }
     expect run_events(files_in("tue"), "withdraw,,C1,\n")
-      == refusal(2, "there's no copy with the barcode C1")
+      == refusal("events.csv", 2, "there's no copy with the barcode C1")
   })
 }
 
@@ -691,7 +675,7 @@ test "a chain of moves replaces an edition's last copy, and the courses stay" wi
     + "Moves: 2\n  ann  C1  ->  C2\n  bo   C2  ->  C3\n\nWaiting: 0\n"
   tomorrow = "Assignments: 2\n  ann  C2  calc-8e  kept\n  bo   C3  calc-9e  kept\n\n"
     + "Moves: 0\n\nWaiting: 1\n  cy  MATH090\n"
-  with_demo(() => {
+  with_machine(() => {
     write_records(
       "C1,calc-7e\nC2,calc-8e\nC3,calc-9e\n",
       "MATH090,calc-7e\nMATH110,calc-7e\nMATH110,calc-8e\nMATH120,calc-8e\nMATH120,calc-9e\n",
@@ -709,7 +693,7 @@ test "a chain of moves replaces an edition's last copy, and the courses stay" wi
 test "a collected copy can only be withdrawn after an exchange or a return" with scenarios {
   stdout = "Assignments: 1\n  ann  C2  calc-8e  moved\n\nMoves: 1\n  ann  C1  ->  C2\n\n"
     + "Waiting: 1\n  di  BIO100\n"
-  with_demo(() => {
+  with_machine(() => {
     write_records(
       "C1,calc-8e\nC2,calc-8e\nB1,bio-3e\n",
       "MATH110,calc-8e\nBIO100,bio-3e\n",
@@ -717,26 +701,26 @@ test "a collected copy can only be withdrawn after an exchange or a return" with
       "ann,C1,collected\nbo,B1,collected\n",
     )
     expect run_events(all_files, "withdraw,,C1,\n")
-      == refusal(2, "ann has already collected copy C1")
+      == refusal("events.csv", 2, "ann has already collected copy C1")
     expect run_events(all_files, "exchange,ann,C1,\nwithdraw,,C1,\nreturn,,B1,\nwithdraw,,B1,\n")
       == CommandResult { stdout }
   })
 }
 
 test "a withdrawn copy can't be collected, or withdrawn again" with scenarios {
-  with_demo(() => {
+  with_machine(() => {
     write_records("", "MATH110,calc-8e\n", "ann,MATH110\n", "ann,C1,reserved\n")
     write_file("copies.csv", "barcode,edition,shelf\nC1,calc-8e,A\nC2,calc-8e,B\n")
     expect run_events(all_files, "withdraw,,C1,\ncollect,ann,C1,\n")
-      == refusal(3, "copy C1 has already been withdrawn")
+      == refusal("events.csv", 3, "copy C1 has already been withdrawn")
     expect run_events(all_files, "withdraw,,C2,\nrequest,bo,,MATH110\nwithdraw,,C2,\n")
-      == refusal(4, "copy C2 has already been withdrawn")
+      == refusal("events.csv", 4, "copy C2 has already been withdrawn")
   })
 }
 
 // Ann, Bo and Cy hold all but C4, which only Bo can use.
 fn with_one_spare(scene: fn()) {
-  with_demo(() => {
+  with_machine(() => {
     write_records(
       "C1,8e\nC2,8e\nC3,8e\nC4,9e\n",
       "strict,8e\nflexible,8e\nflexible,9e\n",
@@ -754,8 +738,11 @@ test "a withdrawal is refused if the day's events leave no replacement" with sce
     ("withdraw,,C1,\ncollect,bo,C2,\n", 2),
   )
   with_one_spare(() => {
-    expect run_events("{all_files} --save tue", rows)
-      == refusal(line, "copy C1 is reserved for ann, and no other copy can replace it")
+    expect run_events("{all_files} --save tue", rows) == refusal(
+      "events.csv",
+      line,
+      "copy C1 is reserved for ann, and no other copy can replace it",
+    )
     expect saved_files("tue").all(file => file is none)
   })
 }
@@ -789,7 +776,7 @@ test "a student whose copy is withdrawn keeps their place and their extra cells"
 
 // Bo and then Ann have asked for the only copy.
 fn with_one_copy(scene: fn()) {
-  with_demo(() => {
+  with_machine(() => {
     write_records("C1,calc-8e\n", "MATH110,calc-8e\n", "bo,MATH110\nann,MATH110\n", "")
     write_file("events.csv", "event,student,barcode,course\n")
     scene()
@@ -804,8 +791,8 @@ test "a row that's joined to the header is refused" with scenarios {
   )
   with_one_copy(() => {
     write_file(file, text)
-    stderr = "allocate: {file}:1: a row seems joined to the header\n"
-    expect run_command("{all_files} --events events.csv") == CommandResult { exit_code: 2, stderr }
+    expect run_command("{all_files} --events events.csv")
+      == refusal(file, 1, "a row seems joined to the header")
   })
 }
 
@@ -825,7 +812,7 @@ fn span_warning(file: Str, first: Int, last: Int) -> Text {
 
 test "ditto marks that hide a withdrawal get a warning" with scenarios {
   stdout = "Assignments: 1\n  ann  C3  calc-8e  new\n\nMoves: 0\n\nWaiting: 0\n"
-  with_demo(() => {
+  with_machine(() => {
     write_records("C1,calc-8e\nC2,calc-8e\nC3,calc-8e\n", "MATH110,calc-8e\n", "ann,MATH110\n", "")
     rows = "withdraw,,C1,,wet\nwithdraw,,C2,,\"\nwithdraw,,C3,\"\n"
     write_file("events.csv", "event,student,barcode,course,note\n{rows}")
@@ -884,7 +871,7 @@ test "a name with and without a combining accent gets a warning, and is still tw
   stdout = "Assignments: 2\n  Jose\u{301}  C1  calc-8e  new\n  Jos\u{e9}  C2  calc-8e  new\n\n"
     + "Moves: 0\n\nWaiting: 1\n  bo  MATH110\n"
   stderr = name_warning("students", ["Jose<U+0301>", "Jos<U+00E9>"])
-  with_demo(() => {
+  with_machine(() => {
     write_records("C1,calc-8e\nC2,calc-8e\n", "MATH110,calc-8e\n", "Jose\u{301},MATH110\n", "")
     expect run_events(all_files, "request,Jos\u{e9},,MATH110\nrequest,bo,,MATH110\n")
       == CommandResult { stdout, stderr }
@@ -942,7 +929,7 @@ fn name_warnings(kind: Str, names: [DrawnName]) -> Text {
 test "just the names that look the same get a warning, and each is still served" with scenarios {
   var rng = random.new(u64(each(0..30)))
   (students, barcodes) = (draw_names(edit rng), draw_names(edit rng))
-  with_demo(() => {
+  with_machine(() => {
     copies = barcodes.map(name => "{name.typed},8e\n").join("")
     write_records(copies, "math,8e\n", students.map(name => "{name.typed},math\n").join(""), "")
     result = run_command("{all_files} --save tue")
@@ -956,7 +943,7 @@ test "just the names that look the same get a warning, and each is still served"
 
 // Runs a test's commands on records that get each kind of warning, and have a stranded student.
 fn with_every_warning(scene: fn()) {
-  with_demo(() => {
+  with_machine(() => {
     write_records(
       "C\u{ad}1,8e\nC1,8E\n",
       "math,8e\n\"fine\nart\",art\n",
@@ -988,8 +975,11 @@ test "the warnings are of rows, students, barcodes and editions, as the events l
 
 test "a refused run prints no warning" with scenarios {
   with_every_warning(() => {
-    expect run_events(all_files, "cancel,cy,,\n") == refusal(2, "cy has no request")
-    expect run_events(all_files, "withdraw,,C\u{ad}1,\n")
-      == refusal(2, "copy C\u{ad}1 is reserved for al, and no other copy can replace it")
+    expect run_events(all_files, "cancel,cy,,\n") == refusal("events.csv", 2, "cy has no request")
+    expect run_events(all_files, "withdraw,,C\u{ad}1,\n") == refusal(
+      "events.csv",
+      2,
+      "copy C\u{ad}1 is reserved for al, and no other copy can replace it",
+    )
   })
 }

@@ -3,6 +3,9 @@ import unix
 
 with Fs, Disk, FileInfo, FileControl = FakeDisk.new(), Process = unix.FakeProcess.new()
 
+// A run that saves makes fewer calls to the disk than this.
+pub const max_disk_calls = 130
+
 const records = Files { copies: "a", courses: "b", requests: "c", reservations: "d" }
 
 fn is_whole(folder: Str) -> Bool {
@@ -32,15 +35,15 @@ test "a save says that it left a folder, even if it can't see whether there is o
 }
 
 test "whichever call fails, a save leaves its whole folder just if it succeeds" {
-  calls = each(0..=130)
+  calls = each(0..=max_disk_calls)
   Fs.failing_calls = [calls]
   is_saved = outcome("tue") == "saved"
-  if calls == 130 { expect not Fs.failing_calls.is_empty() }  // So no call was left out.
+  if calls == max_disk_calls { expect not Fs.failing_calls.is_empty() }  // So no call was left out.
   expect is_whole("tue") == is_saved and Fs.is_folder("tue") == is_saved
 }
 
 test "if the disk fails for good, a save that leaves its folder says so" {
-  Fs.failing_calls = [each(0..=130)] + List.filled(130, 0)
+  Fs.failing_calls = [each(0..=max_disk_calls)] + List.filled(max_disk_calls, 0)
   message = outcome("tue")
   if Fs.is_folder("tue") and message != "saved" {
     expect message.starts_with("the disk failed, and what's there may have to be removed")
