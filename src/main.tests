@@ -7,38 +7,13 @@ import server/scenarios {
   CommandResult, main_host, read_file, run_command, start_command, write_file,
 }
 import ./saving { max_disk_calls }
-
-const all_files = "copies.csv courses.csv requests.csv reservations.csv"
-const demo: [(Str, [u8])] = embed "../demo/"
+import ./end_to_end/helpers {
+  all_files, files_in, refusal, run_events, saved_files, with_demo, with_monday, with_one_copy,
+  write_records,
+}
 
 // Runs a test's commands on a machine that starts with no files.
-fn with_machine(scene: fn()) { scenarios.run(main, autostart: false, scene) }
-
-// Runs a test's commands on a machine that starts with the demo's files.
-fn with_demo(scene: fn()) {
-  with_machine(() => {
-    for (name, contents) in demo { write_file(name, contents) }
-    scene()
-  })
-}
-
-// Writes the four files, with these rows below their headers.
-fn write_records(copies: Str, courses: Str, requests: Str, reservations: Str) {
-  write_file("copies.csv", "barcode,edition\n{copies}")
-  write_file("courses.csv", "course,edition\n{courses}")
-  write_file("requests.csv", "student,course\n{requests}")
-  write_file("reservations.csv", "student,barcode,status\n{reservations}")
-}
-
-// Runs the command with these rows of events, in events.csv.
-fn run_events(arguments: Str, rows: Str) -> CommandResult {
-  write_file("events.csv", "event,student,barcode,course\n{rows}")
-  run_command("{arguments} --events events.csv")
-}
-
-fn refusal(file: Str, line: Int, problem: Str) -> CommandResult {
-  CommandResult { exit_code: 2, stderr: "allocate: {file}:{line}: {problem}\n" }
-}
+pub fn with_machine(scene: fn()) { scenarios.run(main, autostart: false, scene) }
 
 test "the demo prints its assignments, its moves and who's waiting" with scenarios {
   expected = """
@@ -325,24 +300,6 @@ test "a reader that goes away ends the tool with 141" with scenarios {
   })
 }
 
-// Runs a test's commands on Monday's records, which have extra columns.
-fn with_monday(scene: fn()) {
-  with_machine(() => {
-    write_file("copies.csv", "barcode,edition,shelf\nC1,calc-7e,A\nC2,calc-8e,A\nB1,bio-3e,B\n")
-    write_file(
-      "courses.csv",
-      "course,edition\nMATH110,calc-7e\nMATH110,calc-8e\nMATH090,calc-7e\nBIO100,bio-3e\n",
-    )
-    write_file(
-      "requests.csv",
-      "email,student,course\nann@example.edu,ann,MATH110\nbo@example.edu,bo,BIO100\n"
-        + ",cy,MATH090\ndi@example.edu,di,BIO100\n",
-    )
-    write_file("reservations.csv", "student,barcode,status\nbo,B1,collected\nann,C1,reserved\n")
-    scene()
-  })
-}
-
 test "the report describes the desk after its events" with scenarios {
   stdout = """
     Assignments: 2
@@ -376,8 +333,6 @@ test "a second file of events is refused, and doesn't hide the first" with scena
     expect result.exit_code == 2 and result.stdout == "" and result.stderr.contains("--events")
   })
 }
-
-fn files_in(folder: Str) -> Text { all_files.words().map(name => "{folder}/{name}").join(" ") }
 
 test "Monday's records carry over to Tuesday, and with Tuesday's events to Wednesday"
     with scenarios {
@@ -491,8 +446,6 @@ test "nothing is saved after a refused event" with scenarios {
     expect run_command("{all_files} --save tue").exit_code == 0
   })
 }
-
-fn saved_files(folder: Str) -> List<Text?> { files_in(folder).words().map(path => read_file(path)) }
 
 test "a save that fails or is killed never leaves four files, unless it had finished"
     with scenarios {
@@ -771,15 +724,6 @@ test "a student whose copy is withdrawn keeps their place and their extra cells"
     expect read_file("tue/requests.csv") == requests
     expect read_file("tue/reservations.csv")
       == "{header}\nann,C2,reserved,urgent\nbo,C3,reserved,\n"
-  })
-}
-
-// Bo and then Ann have asked for the only copy.
-fn with_one_copy(scene: fn()) {
-  with_machine(() => {
-    write_records("C1,calc-8e\n", "MATH110,calc-8e\n", "bo,MATH110\nann,MATH110\n", "")
-    write_file("events.csv", "event,student,barcode,course\n")
-    scene()
   })
 }
 
