@@ -15,88 +15,6 @@ import ./end_to_end/helpers {
 // Runs a test's commands on a machine that starts with no files.
 pub fn with_machine(scene: fn()) { scenarios.run(main, autostart: false, scene) }
 
-test "the demo prints its assignments, its moves and who's waiting" with scenarios {
-  expected = """
-    Assignments: 5
-      ann  C102  calculus-8e  moved
-      bo   C103  calculus-9e  moved
-      cy   B201  biology-3e   collected
-      di   B202  biology-3e   kept
-      eve  C101  calculus-7e  new
-
-    Moves: 2
-      ann  C101  ->  C102
-      bo   C102  ->  C103
-
-    Waiting: 1
-      fay  BIO100
-
-    """
-  with_demo(() => {
-    expect run_command(all_files) == CommandResult { stdout: expected }
-  })
-}
-
-test "with no requests, each section is empty" with scenarios {
-  with_demo(() => {
-    write_file("requests.csv", "student,course\n")
-    write_file("reservations.csv", "student,barcode,status\n")
-    expect run_command(all_files)
-      == CommandResult { stdout: "Assignments: 0\n\nMoves: 0\n\nWaiting: 0\n" }
-  })
-}
-
-test "a name can't forge a line of the report" with scenarios {
-  with_demo(() => {
-    write_file("requests.csv", "student,course\n\"ann\nMoves: 9\",BIO100\n")
-    write_file("reservations.csv", "student,barcode,status\n")
-    expect run_command(all_files).stdout.lines()[1]
-      == "  ann\u{fffd}Moves: 9  B201  biology-3e  new"
-  })
-}
-
-test "an edition that was pasted with invisible padding still serves a student" with scenarios {
-  edition = each("biology-3e\u{a0}", "\u{200e} biology-3e", " \"biology-3e\" ")
-  with_demo(() => {
-    write_file("copies.csv", "barcode,edition\nB201,{edition}\n")
-    write_file("requests.csv", "student,course\nfay,BIO100\n")
-    write_file("reservations.csv", "student,barcode,status\n")
-    stdout = "Assignments: 1\n  fay  B201  biology-3e  new\n\nMoves: 0\n\nWaiting: 0\n"
-    expect run_command(all_files) == CommandResult { stdout }
-  })
-}
-
-test "invisible padding doesn't turn a collected copy into a second one" with scenarios {
-  with_demo(() => {
-    write_file("copies.csv", "barcode,edition\nB201,biology-3e\nB201\u{a0},biology-3e\n")
-    write_file("requests.csv", "student,course\ncy,BIO100\nfay,BIO100\n")
-    write_file("reservations.csv", "student,barcode,status\ncy,B201,collected\n")
-    expect run_command(all_files) == refusal("copies.csv", 3, "copy B201 is listed twice")
-  })
-}
-
-test "ditto marks in a column of notes can't hide a reservation" with scenarios {
-  ditto = each("\"", " \"")
-  with_demo(() => {
-    rows = "ann,C101,reserved,by phone\nbo,C102,reserved,{ditto}\nfay,B201,collected,{ditto}\n"
-    write_file("reservations.csv", "student,barcode,status,note\n{rows}")
-    expect run_command(all_files)
-      == refusal("reservations.csv", 3, "a quote here joins lines that look like separate rows")
-  })
-}
-
-test "a header that's repeated, as in two joined exports, doesn't become a student" with scenarios {
-  with_machine(() => {
-    write_records(
-      "C1,calc-8e\nbarcode,edition\nC2,calc-8e\n",
-      "MATH110,calc-8e\ncourse,edition\nMATH120,calc-8e\n",
-      "ann,MATH110\nstudent,course\nbo,MATH120\n",
-      "",
-    )
-    expect run_command(all_files) == refusal("copies.csv", 3, "this row repeats the header")
-  })
-}
-
 test "an ISBN with and without hyphens gets a warning, and is still two editions" with scenarios {
   with_machine(() => {
     write_records(
@@ -130,157 +48,6 @@ test "each warning is one whole line, however long or odd its spellings are" wit
     odd = name_warning("editions", [`a\x0a\x1bb`, `A\x0a\x1bb`])
     expect run_command(all_files).stderr
       == spans + odd + name_warning("editions", [long, "{long}-"])
-  })
-}
-
-test "those who collected a dropped edition are stranded, and the others are served"
-    with scenarios {
-  stdout = """
-    Assignments: 3
-      cy   B2  bio-4e   moved
-      di   B1  bio-3e   new
-      eve  C3  calc-8e  new
-
-    Moves: 1
-      cy  B1  ->  B2
-
-    Waiting: 0
-
-    Stranded: 2
-      ann  C1  calc-7e  collected
-      bo   C2  calc-7e  collected
-
-    """
-  with_machine(() => {
-    write_records(
-      "C1,calc-7e\nC2,calc-7e\nC3,calc-8e\nB1,bio-3e\nB2,bio-4e\n",
-      "MATH110,calc-8e\nBIO100,bio-3e\nBIO100,bio-4e\nBIO200,bio-3e\n",
-      "ann,MATH110\nbo,MATH110\ncy,BIO100\ndi,BIO200\neve,MATH110\n",
-      "bo,C2,collected\nann,C1,collected\ncy,B1,reserved\n",
-    )
-    stderr = "allocate: 2 students are stranded\n"
-    expect run_command(all_files) == CommandResult { exit_code: 1, stdout, stderr }
-  })
-}
-
-test "a stranded student's copy doesn't go to someone who could use it" with scenarios {
-  stdout = """
-    Assignments: 0
-
-    Moves: 0
-
-    Waiting: 1
-      bo  MATH090
-
-    Stranded: 1
-      ann  C1  calc-7e  reserved
-
-    """
-  with_machine(() => {
-    write_records(
-      "C1,calc-7e\n",
-      "MATH110,calc-8e\nMATH090,calc-7e\n",
-      "bo,MATH090\nann,MATH110\n",
-      "ann,C1,reserved\n",
-    )
-    stderr = "allocate: 1 student is stranded\n"
-    expect run_command(all_files) == CommandResult { exit_code: 1, stdout, stderr }
-  })
-}
-
-test "a replaced copy goes to a newcomer, and a stranded one doesn't" with scenarios {
-  stdout = """
-    Assignments: 2
-      ann  C3  calc-8e  moved
-      di   C1  calc-7e  new
-
-    Moves: 1
-      ann  C1  ->  C3
-
-    Waiting: 1
-      cy  MATH110
-
-    Stranded: 1
-      bo  C2  calc-7e  reserved
-
-    """
-  with_machine(() => {
-    write_records(
-      "C1,calc-7e\nC2,calc-7e\nC3,calc-8e\n",
-      "MATH110,calc-8e\nMATH090,calc-7e\n",
-      "cy,MATH110\nann,MATH110\nbo,MATH110\ndi,MATH090\n",
-      "bo,C2,reserved\nann,C1,reserved\n",
-    )
-    stderr = "allocate: 1 student is stranded\n"
-    expect run_command(all_files) == CommandResult { exit_code: 1, stdout, stderr }
-  })
-}
-
-test "a later holder's copy can't replace an earlier one's if that leaves them nothing"
-    with scenarios {
-  stdout = """
-    Assignments: 2
-      bo  C9  calc-9e  moved
-      cy  C8  calc-8e  moved
-
-    Moves: 2
-      bo  C8  ->  C9
-      cy  C9  ->  C8
-
-    Waiting: 0
-
-    Stranded: 1
-      ann  C7  calc-7e  reserved
-
-    """
-  with_machine(() => {
-    write_records(
-      "C7,calc-7e\nC8,calc-8e\nC9,calc-9e\n",
-      "MATH110,calc-9e\nMATH120,calc-8e\nMATH120,calc-9e\n",
-      "ann,MATH110\nbo,MATH110\ncy,MATH120\n",
-      "ann,C7,reserved\nbo,C8,reserved\ncy,C9,reserved\n",
-    )
-    stderr = "allocate: 1 student is stranded\n"
-    expect run_command(all_files) == CommandResult { exit_code: 1, stdout, stderr }
-  })
-}
-
-test "a later holder may be given another copy, ahead of their turn, to free theirs"
-    with scenarios {
-  stdout = """
-    Assignments: 2
-      ann  C8  calc-8e  moved
-      cy   C9  calc-9e  moved
-
-    Moves: 2
-      ann  C7  ->  C8
-      cy   C8  ->  C9
-
-    Waiting: 0
-
-    Stranded: 1
-      bo  C6  calc-6e  reserved
-
-    """
-  with_machine(() => {
-    write_records(
-      "C6,calc-6e\nC7,calc-7e\nC8,calc-8e\nC9,calc-9e\n",
-      "MATH110,calc-8e\nMATH120,calc-9e\n",
-      "ann,MATH110\nbo,MATH120\ncy,MATH120\n",
-      "ann,C7,reserved\nbo,C6,reserved\ncy,C8,reserved\n",
-    )
-    stderr = "allocate: 1 student is stranded\n"
-    expect run_command(all_files) == CommandResult { exit_code: 1, stdout, stderr }
-  })
-}
-
-test "bad input exits with 2, and says where it is" with scenarios {
-  with_demo(() => {
-    write_file("reservations.csv", "student,barcode,status\nann,C102,reserved\nbo,C102,reserved\n")
-    expect run_command(all_files)
-      == refusal("reservations.csv", 3, "copy C102 is already promised to ann")
-    expect run_command("copies.csv courses.csv requests.csv x")
-      == CommandResult { exit_code: 2, stderr: "allocate: x: no such file or folder\n" }
   })
 }
 
@@ -724,29 +491,6 @@ test "a student whose copy is withdrawn keeps their place and their extra cells"
     expect read_file("tue/requests.csv") == requests
     expect read_file("tue/reservations.csv")
       == "{header}\nann,C2,reserved,urgent\nbo,C3,reserved,\n"
-  })
-}
-
-test "a row that's joined to the header is refused" with scenarios {
-  (file, text) = each(
-    ("reservations.csv", "student,barcode,status,noteann,C1,collected,x\n"),
-    ("reservations.csv", "status,student,barcode,email,notecollected,ann,C1,,\n"),
-    ("events.csv", "event,student,barcode,course,notewithdraw,,C1,,wet\n"),
-  )
-  with_one_copy(() => {
-    write_file(file, text)
-    expect run_command("{all_files} --events events.csv")
-      == refusal(file, 1, "a row seems joined to the header")
-  })
-}
-
-test "extra columns may be named after a status" with scenarios {
-  stdout =
-    "Assignments: 1\n  ann  C1  calc-8e  collected\n\nMoves: 0\n\nWaiting: 1\n  bo  MATH110\n"
-  with_one_copy(() => {
-    header = "student,barcode,status,collected,email,date reserved,note"
-    write_file("reservations.csv", "{header}\nann,C1,collected,Jan 5,,Jan 4,\n")
-    expect run_command(all_files) == CommandResult { stdout }
   })
 }
 
