@@ -9,6 +9,8 @@ import ./events { Changes }
 import ./renames { RenameWatcher }
 import ./sheets { BadRow }
 
+// These must match how `file_trees` names the hidden folder of an unfinished save, or a save could
+// remove one of its own inputs. end_to_end/failed_saves.tests checks that they do.
 const hidden_prefix = ".partial-tree-of-"
 const max_name_bytes = 255
 

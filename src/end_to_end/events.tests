@@ -38,6 +38,14 @@ test "nothing is saved after a refused event" with scenarios {
   })
 }
 
+test "a request whose row would look like a header is refused, even with no save" with scenarios {
+  with_machine(() => {
+    write_records("C1,calc-8e\n", "course,calc-8e\n", "", "")
+    expect run_events(all_files, "request,student,,course\n")
+      == refusal("events.csv", 2, "the row for student would look like a header")
+  })
+}
+
 test "a withdrawn copy goes to nobody, that day or from the saved records" with scenarios {
   stdout = "Assignments: 1\n  ann  C2  calc-8e  new\n\nMoves: 0\n\nWaiting: 1\n  bo  MATH110\n"
   with_machine(() => {
@@ -139,6 +147,38 @@ test "a later event can free a replacement, or end the need for one" with scenar
     expect run_events("{all_files} --save tue", rows).exit_code == 0
     expect read_file("tue/reservations.csv") == "student,barcode,status\n{saved}"
     expect read_file("tue/copies.csv") == "barcode,edition\nC2,8e\nC3,8e\n"
+  })
+}
+
+test "a holder's cancellation frees a replacement, and a waiting student's doesn't" with scenarios {
+  stdout = "Assignments: 1\n  ann  C2  calc-8e  moved\n\nMoves: 1\n  ann  C1  ->  C2\n\n"
+    + "Waiting: 1\n  cy  MATH110\n"
+  with_machine(() => {
+    write_records(
+      "C1,calc-8e\nC2,calc-8e\n",
+      "MATH110,calc-8e\n",
+      "cy,MATH110\nann,MATH110\nbo,MATH110\n",
+      "ann,C1,reserved\nbo,C2,reserved\n",
+    )
+    expect run_events(all_files, "withdraw,,C1,\ncancel,cy,,\n")
+      == refusal("events.csv", 2, "copy C1 is reserved for ann, and no other copy can replace it")
+    expect run_events(all_files, "withdraw,,C1,\ncancel,bo,,\n") == CommandResult { stdout }
+  })
+}
+
+test "a withdrawn copy is replaced first, even if that strands an earlier request" with scenarios {
+  stdout = "Assignments: 1\n  bo  C3  calc-8e  moved\n\nMoves: 1\n  bo  C2  ->  C3\n\n"
+    + "Waiting: 0\n\nStranded: 1\n  ann  C1  calc-7e  reserved\n"
+  stderr = "allocate: 1 student is stranded\n"
+  with_machine(() => {
+    write_records(
+      "C1,calc-7e\nC2,calc-8e\nC3,calc-8e\n",
+      "MATH110,calc-8e\n",
+      "ann,MATH110\nbo,MATH110\n",
+      "ann,C1,reserved\nbo,C2,reserved\n",
+    )
+    expect run_events(all_files, "withdraw,,C2,\n")
+      == CommandResult { exit_code: 1, stdout, stderr }
   })
 }
 

@@ -5,8 +5,19 @@ import tasks
 import server/scenarios {
   CommandResult, main_host, read_file, run_command, start_command, write_file,
 }
+import ../main { with_machine }
 import ../saving { max_disk_calls }
-import ./helpers { all_files, files_in, saved_files, with_monday }
+import ./helpers { all_files, files_in, saved_files, with_monday, write_records }
+
+test "a save into a missing folder fails with 3, after the report" with scenarios {
+  stdout = "Assignments: 1\n  ann  C1  calc-8e  new\n\nMoves: 0\n\nWaiting: 0\n"
+  stderr = "allocate: week/tue couldn't be saved: no such file or folder\n"
+  with_machine(() => {
+    write_records("C1,calc-8e\n", "MATH110,calc-8e\n", "ann,MATH110\n", "")
+    expect run_command("{all_files} --save week/tue")
+      == CommandResult { exit_code: 3, stdout, stderr }
+  })
+}
 
 test "a save into a missing folder fails with 3, after the report, even if someone is stranded"
     with scenarios {
@@ -20,10 +31,15 @@ test "a save into a missing folder fails with 3, after the report, even if someo
   })
 }
 
+// This student's row in the reservations would look like several rows.
+fn write_unsavable_request() {
+  write_file("requests.csv", "course,student\nBIO100,\"a,b,c\nd\"\n")
+  write_file("reservations.csv", "student,barcode,status\n")
+}
+
 test "records that wouldn't load aren't saved" with scenarios {
   with_monday(() => {
-    write_file("requests.csv", "course,student\nBIO100,\"a,b,c\nd\"\n")
-    write_file("reservations.csv", "student,barcode,status\n")
+    write_unsavable_request()
     result = run_command("{all_files} --save tue")
     expect result.exit_code == 3 and result.stderr.contains("would look like several rows")
     expect saved_files("tue").all(file => file is none)
@@ -155,8 +171,10 @@ fn kill_save(folder: Str) -> Text {
   panic("the copies were never written")
 }
 
+// This also checks that saving.stet names the hidden folder as `file_trees` does. A name of 238
+// bytes is the longest that fits.
 test "a save doesn't clear away a killed one's file that is its own input" with scenarios {
-  folder: Text = each("tue", "./tue/", "long".repeat(62))
+  folder: Text = each("tue", "./tue/", "x".repeat(238), "x".repeat(239), "long".repeat(62))
   with_monday(() => {
     copies = kill_save(folder)
     inputs = all_files.replace("copies.csv", copies)
@@ -168,5 +186,15 @@ test "a save doesn't clear away a killed one's file that is its own input" with 
     expect read_file(copies) == read_file("copies.csv")
     expect run_command("{all_files} --save {folder}").exit_code == 0
     expect read_file(copies) is none
+  })
+}
+
+test "an input that a save would remove is reported ahead of records that wouldn't load"
+    with scenarios {
+  with_monday(() => {
+    copies = kill_save("tue")
+    write_unsavable_request()
+    result = run_command("{all_files.replace("copies.csv", copies)} --save tue")
+    expect result.exit_code == 3 and result.stderr.contains("that would remove {copies}")
   })
 }

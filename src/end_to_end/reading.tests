@@ -3,6 +3,22 @@ import server/scenarios { CommandResult, run_command, write_file }
 import ../main { with_machine }
 import ./helpers { all_files, refusal, with_demo, with_one_copy, write_records }
 
+test "a spreadsheet's exports are read, whatever their columns, padding and line endings"
+    with scenarios {
+  stdout =
+    "Assignments: 1\n  bo  C1  Calculus, 8e  kept\n\nMoves: 0\n\nWaiting: 1\n  ann  MATH110\n"
+  with_machine(() => {
+    write_file(
+      "copies.csv",
+      "\u{feff}shelf, edition ,barcode\r\nA,\"Calculus, 8e\", C1\u{a0}\r\n,,\r\n\r\n",
+    )
+    write_file("courses.csv", "edition,course\r\n\"Calculus, 8e\",MATH110\r\n")
+    write_file("requests.csv", "\r\nstudent,course\r\n\u{200e}ann,MATH110\r\nbo,MATH110")
+    write_file("reservations.csv", "status,barcode,student\r\n reserved ,C1,bo\r\n")
+    expect run_command(all_files) == CommandResult { stdout }
+  })
+}
+
 test "bad input exits with 2, and says where it is" with scenarios {
   with_demo(() => {
     write_file("reservations.csv", "student,barcode,status\nann,C102,reserved\nbo,C102,reserved\n")

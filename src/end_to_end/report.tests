@@ -25,6 +25,30 @@ test "the demo prints its assignments, its moves and who's waiting" with scenari
   })
 }
 
+test "a course's latest request moves, to the first free copy that's listed" with scenarios {
+  stdout = """
+    Assignments: 3
+      ann  C2  calc-7e  kept
+      bo   C9  calc-8e  moved
+      cy   C1  calc-7e  new
+
+    Moves: 1
+      bo  C1  ->  C9
+
+    Waiting: 0
+
+    """
+  with_machine(() => {
+    write_records(
+      "C1,calc-7e\nC2,calc-7e\nC9,calc-8e\nC3,calc-8e\n",
+      "MATH110,calc-7e\nMATH110,calc-8e\nMATH090,calc-7e\n",
+      "ann,MATH110\nbo,MATH110\ncy,MATH090\n",
+      "bo,C1,reserved\nann,C2,reserved\n",
+    )
+    expect run_command(all_files) == CommandResult { stdout }
+  })
+}
+
 test "with no requests, each section is empty" with scenarios {
   with_demo(() => {
     write_file("requests.csv", "student,course\n")
