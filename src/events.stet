@@ -1,6 +1,6 @@
 // Reads the CSV file of what happened at the counter.
 import allocator { Counter, Desk }
-import ./sheets { BadLine, Choice, Layout, filled }
+import ./named_csv { BadLine, Choice, Layout, filled }
 
 const columns: List<Text> = ["event", "student", "barcode", "course"]
 
@@ -18,7 +18,7 @@ pub data Changes {
 // Applies the file's events, and returns its layout too. `requests` is that of the requests' file.
 pub fn apply(edit desk: Desk, text: Str, requests: Layout) -> (Changes, Layout) fails BadLine {
   var counter = Counter.new(desk), changes = Changes {}
-  layout = sheets.each_row(text, columns, kinds, (values, _, line) => {
+  layout = named_csv.each_row(text, columns, kinds, (values, _, line) => {
     (student, barcode, course) = (values[1], values[2], values[3])
     named: Str? = if student.is_empty() { none } else { student }
     match filled(values[0], "event") {

@@ -1,4 +1,5 @@
 import random
+import ./sheets
 
 const header = "event,student,barcode,course\n"
 

@@ -7,9 +7,10 @@ import cli
 import io
 import system
 import ./events
+import ./named_csv { BadLine, Layout }
 import ./report
 import ./saving
-import ./sheets { BadLine, Layout, Sheet }
+import ./sheets { Sheet }
 import ./spellings
 
 // Matches students to textbook copies, and moves uncollected reservations to serve as many as

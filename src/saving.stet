@@ -6,8 +6,9 @@ import io
 import system { OpenFile }
 import unix
 import ./events { Changes }
+import ./named_csv { BadRow }
 import ./renames { RenameWatcher }
-import ./sheets { BadRow }
+import ./sheets
 
 // These must match how `file_trees` names the hidden folder of an unfinished save, or a save could
 // remove one of its own inputs. end_to_end/failed_saves.tests checks that they do.

@@ -1,4 +1,6 @@
 import random
+import ./named_csv { BadRow }
+import ./padding { unpadded }
 
 fn loaded_desk() -> Desk {
   var desk = Desk.new()

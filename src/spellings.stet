@@ -1,7 +1,7 @@
 // Finds students, barcodes and editions that may each be one, spelled in several ways.
 import allocator { Desk }
 import unicode
-import ./sheets
+import ./padding
 
 // Returns a warning for each set of names that look alike.
 pub fn warnings(desk: Desk) -> List<Text> {
@@ -26,7 +26,7 @@ fn same_looking(names: [Text]) -> List<List<Text>> {
 fn appearance(name: Str) -> Text {
   var visible = ""
   for character in name.chars {
-    if not sheets.is_invisible_mark(character) { visible.push_char(character) }
+    if not padding.is_invisible_mark(character) { visible.push_char(character) }
   }
 
   unicode.nfc(visible)
