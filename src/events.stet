@@ -1,6 +1,6 @@
 // Reads the CSV file of what happened at the counter.
 import allocator { Counter, Desk }
-import ./named_csv { BadLine, Choice, Layout, filled }
+import ./named_csv { BadLine, BadRow, Choice, Layout, Span, check_filled }
 
 const columns: List<Text> = ["event", "student", "barcode", "course"]
 
@@ -15,30 +15,42 @@ pub data Changes {
   withdrawn: Map<Text, Int> = Map(),  // The line of the file that withdrew each barcode.
 }
 
-// Applies the file's events, and returns its layout too. `requests` is that of the requests' file.
-pub fn apply(edit desk: Desk, text: Str, requests: Layout) -> (Changes, Layout) fails BadLine {
+pub data AppliedFile { changes: Changes, spans: List<Span> }
+
+// Applies the file's events. `requests` is the layout of the requests' file.
+pub fn apply(edit desk: Desk, text: Str, requests: Layout) -> AppliedFile fails BadLine {
   var counter = Counter.new(desk), changes = Changes {}
-  layout = named_csv.each_row(text, columns, kinds, (values, _, line) => {
-    (student, barcode, course) = (values[1], values[2], values[3])
-    named: Str? = if student.is_empty() { none } else { student }
-    match filled(values[0], "event") {
-      "request" => {
-        _ = requests.row([filled(student, "student"), filled(course, "course")])
-        counter.request(student, course)
-        changes.joined.add(student)
+  outline = named_csv.each_row(
+    text,
+    columns,
+    layout => layout.check_for_joined_row(kinds),
+    row => {
+      (student, barcode, course) = (row.values[1], row.values[2], row.values[3])
+      named: Str? = if student.is_empty() { none } else { student }
+      match filled(row.values[0], "event") {
+        "request" => {
+          _ = requests.row([filled(student, "student"), filled(course, "course")])
+          counter.request(student, course)
+          changes.joined.add(student)
+        }
+        "collect" => counter.collect(filled(student, "student"), filled(barcode, "barcode"))
+        "return" => counter.return_copy(filled(barcode, "barcode"), named)
+        "exchange" => counter.exchange(filled(barcode, "barcode"), named)
+        "cancel" => counter.cancel(filled(student, "student"))
+        "withdraw" => {
+          counter.withdraw(filled(barcode, "barcode"))
+          changes.withdrawn[barcode] = row.line
+        }
+        else => fail kinds.refusal()
       }
-      "collect" => counter.collect(filled(student, "student"), filled(barcode, "barcode"))
-      "return" => counter.return_copy(filled(barcode, "barcode"), named)
-      "exchange" => counter.exchange(filled(barcode, "barcode"), named)
-      "cancel" => counter.cancel(filled(student, "student"))
-      "withdraw" => {
-        counter.withdraw(filled(barcode, "barcode"))
-        changes.withdrawn[barcode] = line
-      }
-      else => fail kinds.refusal()
-    }
-  })
+    },
+  )
 
   desk = counter.desk()
-  (changes, layout)
+  AppliedFile { changes, spans: outline.spans }
+}
+
+fn filled(value: Str, column: Str) -> Str fails BadRow {
+  check_filled(value, column)
+  value
 }

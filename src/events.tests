@@ -11,7 +11,7 @@ fn outcome(text: Str) -> Text {
   sheets.load(edit desk, :courses, "course,edition\nmath,8e\ncourse,8e\n")
   requests = sheets.load(edit desk, :requests, "student,course\nann,math\nbo,math\ncy,math\n")
   sheets.load(edit desk, :reservations, "student,barcode,status\nann,c1,reserved\nbo,c2,collected")
-  _ = apply(edit desk, text, requests) catch e { return "{e.line}: {e.problem}" }
+  _ = apply(edit desk, text, requests.layout) catch e { return "{e.line}: {e.problem}" }
   desk.requests
     .map((student, _) => {
       held = desk.reservations.get(student) else return "{student}"

@@ -7,10 +7,10 @@ import cli
 import io
 import system
 import ./events
-import ./named_csv { BadLine, Layout }
+import ./named_csv { Span }
 import ./report
 import ./saving
-import ./sheets { Sheet }
+import ./sheets { LoadedFile, Sheet }
 import ./spellings
 
 // Matches students to textbook copies, and moves uncollected reservations to serve as many as
@@ -46,20 +46,15 @@ fn bad_line(file: cli.File, line: Int, problem: Str) -> Failure {
   :bad_input("{file.path()}:{line}: {problem}")
 }
 
-// Adds a warning for each row of several lines, which may be a real note or may hide other rows.
-fn read_input<T: Owned>(
-  file: cli.File,
-  edit warnings: List<Text>,
-  parse: fn(Str) -> (T, Layout) fails BadLine,
-) -> (T, Layout) {
-  text = io.read_text(file.path()) catch e { fail Failure.bad_input(e.unquoted()) }
-  (parsed, layout) = parse(text) catch e { fail bad_line(file, e.line, e.problem) }
-  for span in layout.spans {
-    place = "{file.path()}:{span.first_line}"
-    warnings.push("{place}: a quote continues this row to line {span.last_line}")
-  }
+fn read_text(file: cli.File) -> Text {
+  io.read_text(file.path()) catch e { fail Failure.bad_input(e.unquoted()) }
+}
 
-  (parsed, layout)
+// A row of several lines may be a real note, or may hide other rows.
+fn span_warnings(file: cli.File, spans: [Span]) -> List<Text> {
+  spans.map(span => {
+    "{file.path()}:{span.first_line}: a quote continues this row to line {span.last_line}"
+  })
 }
 
 fn load_file(
@@ -67,8 +62,26 @@ fn load_file(
   sheet: Sheet,
   file: cli.File,
   edit warnings: List<Text>,
-) -> (Text, Layout) {
-  read_input(file, edit warnings, text => ("{text}", sheets.load(edit desk, sheet, text)))
+) -> LoadedFile {
+  text = read_text(file)
+  loaded = sheets.load(edit desk, sheet, text) catch e { fail bad_line(file, e.line, e.problem) }
+  warnings += span_warnings(file, loaded.spans)
+  loaded
+}
+
+fn apply_events(
+  edit desk: Desk,
+  file: cli.File,
+  requests: LoadedFile,
+  edit warnings: List<Text>,
+) -> events.Changes {
+  text = read_text(file)
+  applied = events.apply(edit desk, text, requests.layout) catch e {
+    fail bad_line(file, e.line, e.problem)
+  }
+
+  warnings += span_warnings(file, applied.spans)
+  applied.changes
 }
 
 fn run(options: Options) {
@@ -81,13 +94,12 @@ fn run(options: Options) {
   }
 
   var desk = Desk.new(), warnings = List<Text>()
-  (copies, _) = load_file(edit desk, :copies, options.copies, edit warnings)
-  (courses, _) = load_file(edit desk, :courses, options.courses, edit warnings)
-  (requests, request_layout) = load_file(edit desk, :requests, options.requests, edit warnings)
-  (reservations, _) = load_file(edit desk, :reservations, options.reservations, edit warnings)
+  copies = load_file(edit desk, :copies, options.copies, edit warnings)
+  courses = load_file(edit desk, :courses, options.courses, edit warnings)
+  requests = load_file(edit desk, :requests, options.requests, edit warnings)
+  reservations = load_file(edit desk, :reservations, options.reservations, edit warnings)
   changes = match options.events {
-    some(file) =>
-      read_input(file, edit warnings, text => events.apply(edit desk, text, request_layout)).0
+    some(file) => apply_events(edit desk, file, requests, edit warnings)
     none => events.Changes {}
   }
 
@@ -105,7 +117,7 @@ fn run(options: Options) {
   }
 
   if options.save is some(folder) {
-    today = saving.Files { copies, courses, requests, reservations }
+    today = saving.Originals { copies, courses, requests, reservations }
     after = allocator.records_after(desk, allocation) catch _ {
       panic("it's this desk's allocation")
     }

@@ -20,33 +20,34 @@ pub fn Choice.refusal(self) -> BadRow {
 // A row or a header of several lines.
 pub data Span { first_line: Int, last_line: Int }
 
-// The columns that a file needs, its header as it's written, where each column is in that, and the
-// rows that take several lines.
-pub type Layout {
-  columns: List<Text>,
-  pub readonly header: List<Text>,
-  positions: List<Int>,
-  pub readonly spans: List<Span>,
+// The columns that a file needs, its header as it's written, and where each column is in that.
+pub type Layout { columns: List<Text>, pub readonly header: List<Text>, positions: List<Int> }
+
+// What reading a file finds, apart from its rows.
+pub data Outline { layout: Layout, spans: List<Span> }
+
+pub data Row {
+  values: [Str],  // The needed cells, without their padding, in the order that they were asked for.
+  cells: [Text],  // Every cell, as it's written.
+  line: Int,
 }
 
-// Passes on each row's values in the order of `columns`, all of its cells as they're written, and
-// its line. A failure gets that line. Only a `choice` can show that a row is joined to the header.
+// Passes the header to `check_header`, and then each row that has anything in it to `add`. If
+// either fails, the failure gets its line.
 pub fn each_row<E: Shown>(
   text: Str,
   columns: [Text],
-  choice: Choice? = none,
-  add: fn([Str], [Text], Int) fails E,
-) -> Layout fails BadLine {
+  check_header: fn(Layout) fails BadRow,
+  add: fn(Row) fails E,
+) -> Outline fails BadLine {
   strict = csv.repair(text, ',', csv.Leniency { trim_around_quotes: true })
 
   // A `named_reader` would refuse an empty row of another width, and extra columns with one name.
   var reader = csv.reader(strict, ','), spans = List<Span>()
   if not next_filled_row(edit reader, edit spans) { fail missing_column(columns[0], 1) }
-  header = reader.row
-  positions = columns.map(column => find_column(header, column, reader.line))
-  if choice is some(known) and has_joined_row(header, positions, known) {
-    fail BadLine { line: reader.line, problem: "a row seems joined to the header" }
-  }
+  positions = columns.map(column => find_column(reader.row, column, reader.line))
+  layout = Layout { columns, header: reader.row, positions }
+  check_header(layout) catch e { fail BadLine { line: reader.line, problem: e.problem } }
 
   while next_filled_row(edit reader, edit spans) {
     if is_header(reader.row, columns) {
@@ -54,22 +55,33 @@ pub fn each_row<E: Shown>(
     }
 
     // A stray or missing comma would put a value in the wrong column.
-    if reader.row.size != header.size {
+    if reader.row.size != layout.header.size {
       fail bad_syntax(csv.ParseError { line: reader.line, kind: :wrong_cell_count })
     }
 
-    values = positions.map(at => unpadded(reader.row[at]))
-    add(values, reader.row, reader.line) catch e {
+    values = layout.positions.map(at => unpadded(reader.row[at]))
+    add(Row { values, cells: reader.row, line: reader.line }) catch e {
       fail BadLine { line: reader.line, problem: "{e}" }
     }
   }
 
-  Layout { columns, header, positions, spans }
+  Outline { layout, spans }
 }
 
-pub fn filled(value: Str, column: Str) -> Str fails BadRow {
+pub fn check_filled(value: Str, column: Str) fails BadRow {
   if value.is_empty() { fail BadRow { problem: "{column} can't be blank" } }
-  value
+}
+
+// If a header has no line break, the next row is joined to it, and the header's last cell and the
+// row's first become the middle one. The sign of that is an allowed value in that row's `choice`.
+pub fn Layout.check_for_joined_row(self, choice: Choice) fails BadRow {
+  middle = @header.size / 2
+  if @header.size % 2 == 0 or @positions.any(at => at >= middle) { return }
+  at = @positions[@columns.find(choice.column) else panic("it's a needed column")]
+  cell = unpadded(@header[middle + at])
+  if choice.allowed.any(value => if at == 0 { cell.ends_with(value) } else { cell == value }) {
+    fail BadRow { problem: "a row seems joined to the header" }
+  }
 }
 
 // Returns a row with these values in the needed columns. The others are as in `earlier`, or blank.
@@ -118,16 +130,6 @@ fn looks_like_several_rows(row: [Text]) -> Bool {
 // Joined exports may order their columns differently, so a name counts in any cell.
 fn is_header(row: [Text], columns: [Text]) -> Bool {
   columns.all(column => row.any(cell => unpadded(cell) == column))
-}
-
-// With no line break between them, the header's last cell and the row's first become the middle
-// one.
-fn has_joined_row(header: [Text], positions: [Int], choice: Choice) -> Bool {
-  middle = header.size / 2
-  if header.size % 2 == 0 or positions.any(at => at >= middle) { return false }
-  at = header.find_where(name => unpadded(name) == choice.column) else panic("it's a needed column")
-  cell = unpadded(header[middle + at])
-  choice.allowed.any(value => if at == 0 { cell.ends_with(value) } else { cell == value })
 }
 
 fn find_column(header: [Text], column: Str, line: Int) -> Int fails BadLine {

@@ -8,27 +8,35 @@ import unix
 import ./events { Changes }
 import ./named_csv { BadRow }
 import ./renames { RenameWatcher }
-import ./sheets
+import ./sheets { LoadedFile }
 
 // These must match how `file_trees` names the hidden folder of an unfinished save, or a save could
 // remove one of its own inputs. end_to_end/failed_saves.tests checks that they do.
 const hidden_prefix = ".partial-tree-of-"
 const max_name_bytes = 255
 
+// Today's four files.
+pub data Originals {
+  copies: LoadedFile,
+  courses: LoadedFile,
+  requests: LoadedFile,
+  reservations: LoadedFile,
+}
+
 // The text of each file.
 pub data Files { copies: Text, courses: Text, requests: Text, reservations: Text }
 
 // Returns these files with the desk's requests and reservations, and without the withdrawn copies.
 // The students who joined the line since the files were read get new rows.
-pub fn Files.updated(self, desk: Desk, changes: Changes) -> Files fails BadRow {
+pub fn Originals.updated(self, desk: Desk, changes: Changes) -> Files fails BadRow {
   requests: List<List<Text>> = desk.requests.map((student, course) => [student, course])
   reservations: List<List<Text>> =
     desk.reservations.map((student, held) => [student, held.barcode, "{held.status.name}"])
   Files {
-    ..self,
     copies: sheets.without_copies(@copies, Set.of(changes.withdrawn.keys())),
-    requests: sheets.rewrite(:requests, @requests, requests, changes.joined),
-    reservations: sheets.rewrite(:reservations, @reservations, reservations, changes.joined),
+    courses: @courses.text,
+    requests: sheets.rewrite(@requests, requests, changes.joined),
+    reservations: sheets.rewrite(@reservations, reservations, changes.joined),
   }
 }
 

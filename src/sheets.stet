@@ -1,7 +1,7 @@
 // Reads and writes the desk's CSV files. Columns are found by name, and any others are only kept.
 import allocator { Desk, Status }
 import csv
-import ./named_csv { BadLine, Choice, Layout, each_row, filled }
+import ./named_csv { BadLine, BadRow, Choice, Layout, Outline, Row, Span, check_filled }
 
 const byte_order_mark = "\u{feff}"
 
@@ -16,60 +16,85 @@ table Sheet.columns(self) -> List<Text> {
 
 const statuses = Choice { column: "status", allowed: Status.all.map(status => "{status.name}") }
 
+// A file that `load` has accepted.
+pub type LoadedFile {
+  sheet: Sheet,
+  pub readonly text: Text,
+  pub readonly layout: Layout,
+  pub readonly spans: List<Span>,
+}
+
 // Adds a file's rows to the desk. A sheet may refer to those that come before it in `Sheet`.
-pub fn load(edit desk: Desk, sheet: Sheet, text: Str) -> ignorable Layout fails BadLine {
+pub fn load(edit desk: Desk, sheet: Sheet, take text: Text) -> ignorable LoadedFile fails BadLine {
   columns = sheet.columns()
-  choice: Choice? = if sheet is :reservations { statuses } else { none }
-  each_row(text, columns, choice, (values, _, _) => {
-    for at, column in columns { _ = filled(values[at], column) }
-    match sheet {
-      :copies => desk.add_copy(values[0], values[1])
-      :courses => desk.accept_edition(values[0], values[1])
-      :requests => desk.add_request(values[0], values[1])
-      :reservations => {
-        status = Status.from_name(values[2]) else fail statuses.refusal()
-        desk.add_reservation(values[0], values[1], status)
-      }
-    }
+  Outline { layout, spans } = sheet.each_row(text, row => {
+    for at, column in columns { check_filled(row.values[at], column) }
+    add_record(edit desk, sheet, row.values)
   })
+
+  LoadedFile { sheet, text, layout, spans }
+}
+
+// Parses the text again. Only a save needs the rows twice, and keeping them from `load` makes every
+// run about a tenth slower, with a third more memory.
+pub fn LoadedFile.each_row(self, visit: fn(Row)) {
+  _ = @sheet.each_row(@text, visit) catch _ { panic("the file has already been loaded") }
+}
+
+fn Sheet.each_row<E: Shown>(self, text: Str, add: fn(Row) fails E) -> Outline fails BadLine {
+  named_csv.each_row(text, @columns(), layout => @check_header(layout), add)
+}
+
+// The other sheets have no column of fixed values, by which to tell a joined row from column names.
+fn Sheet.check_header(self, layout: Layout) fails BadRow {
+  if self is :reservations { layout.check_for_joined_row(statuses) }
+}
+
+fn add_record(edit desk: Desk, sheet: Sheet, values: [Str]) {
+  match sheet {
+    :copies => desk.add_copy(values[0], values[1])
+    :courses => desk.accept_edition(values[0], values[1])
+    :requests => desk.add_request(values[0], values[1])
+    :reservations => {
+      status = Status.from_name(values[2]) else fail statuses.refusal()
+      desk.add_reservation(values[0], values[1], status)
+    }
+  }
 }
 
 // Returns the requests' or the reservations' file again, with these rows of values. A student keeps
 // the extra cells that they have in `original`, unless they've `joined` the line since.
-pub fn rewrite(sheet: Sheet, original: Str, rows: [List<Text>], joined: Set<Text>) -> Text {
+pub fn rewrite(original: LoadedFile, rows: [List<Text>], joined: Set<Text>) -> Text {
   var earlier = Map<Text, List<Text>>()
-  layout = each_row(original, sheet.columns(), (values, cells, _) => {
-    if not joined.has(values[0]) { earlier[values[0]] = cells }
-  }) catch _ {
-    panic("the file has already been loaded")
-  }
+  original.each_row(row => {
+    student = row.values[0]
+    if not joined.has(student) { earlier[student] = row.cells }
+  })
 
-  var text = start_file(original, layout)
+  var text = start_file(original)
   for values in rows {
-    csv.add_exact_row(edit text, layout.row(values, earlier.get(values[0])), ',', :lf)
+    csv.add_exact_row(edit text, original.layout.row(values, earlier.get(values[0])), ',', :lf)
   }
 
   text
 }
 
 // Returns the copies' file without these barcodes' rows. The others' cells stay as they were read.
-pub fn without_copies(original: Str, barcodes: Set<Text>) -> Text {
-  claim if barcodes.is_empty() { result == original }
+pub fn without_copies(original: LoadedFile, barcodes: Set<Text>) -> Text {
+  claim if barcodes.is_empty() { result == original.text }
 
-  if barcodes.is_empty() { return original }
-  var rows = ""
-  layout = each_row(original, Sheet.copies.columns(), (values, cells, _) => {
-    if not barcodes.has(values[0]) { csv.add_exact_row(edit rows, cells, ',', :lf) }
-  }) catch _ {
-    panic("the file has already been loaded")
-  }
+  if barcodes.is_empty() { return original.text }
+  var text = start_file(original)
+  original.each_row(row => {
+    if not barcodes.has(row.values[0]) { csv.add_exact_row(edit text, row.cells, ',', :lf) }
+  })
 
-  start_file(original, layout) + rows
+  text
 }
 
 // Returns the header row, after any byte-order mark that `original` has.
-fn start_file(original: Str, layout: Layout) -> Text {
-  var text: Text = if original.starts_with(byte_order_mark) { byte_order_mark } else { "" }
-  csv.add_exact_row(edit text, layout.header, ',', :lf)
+fn start_file(original: LoadedFile) -> Text {
+  var text: Text = if original.text.starts_with(byte_order_mark) { byte_order_mark } else { "" }
+  csv.add_exact_row(edit text, original.layout.header, ',', :lf)
   text
 }

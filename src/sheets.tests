@@ -16,6 +16,12 @@ fn complaint(sheet: Sheet, text: Str) -> Text {
   "accepted"
 }
 
+// Reads a file as `load` does, but with no desk for its rows to agree with.
+pub fn parsed(sheet: Sheet, text: Str) -> LoadedFile {
+  Outline { layout, spans } = sheet.each_row(text, _ => {})
+  LoadedFile { sheet, text, layout, spans }
+}
+
 test "each sheet's rows reach the desk" {
   var desk = loaded_desk()
   load(edit desk, :reservations, "student,barcode,status\nann,c2,collected\nbo,c1,reserved\n")
@@ -289,7 +295,7 @@ test "a rewritten file keeps its columns, and a student's extra cells unless the
   original =
     "note,barcode, student ,status,note\n a ,c1, ann ,reserved,\"b,c\"\n\nd,c2,bo,collected,e\n"
   rows: Rows = [["cy", "c1", "reserved"], ["ann", "c3", "collected"], ["bo", "c2", "reserved"]]
-  expect rewrite(:reservations, original, rows, Set.of(["bo"])).lines() == [
+  expect rewrite(parsed(:reservations, original), rows, Set.of(["bo"])).lines() == [
     "note,barcode, student ,status,note",
     ",c1,cy,reserved,",
     " a ,c3,ann,collected,\"b,c\"",
@@ -298,21 +304,22 @@ test "a rewritten file keeps its columns, and a student's extra cells unless the
 }
 
 test "a rewritten file keeps its byte-order mark, and its header even if it has no rows" {
-  expect rewrite(:requests, "\u{feff}course,student\r\nmath,ann\r\n", [], Set())
+  expect rewrite(parsed(:requests, "\u{feff}course,student\r\nmath,ann\r\n"), [], Set())
     == "\u{feff}course,student\n"
 }
 
 test "a row that wouldn't load isn't written" {
   original = "student,barcode,status,note\nstudent,c1,reserved,status\n"
   expect rewrite(
-    :reservations,
-    original,
+    parsed(:reservations, original),
     [["student", "barcode", "reserved"]],
     Set(),
   ) fails BadRow { problem: "the row for student would look like a header" }
-  expect rewrite(:reservations, original, [["a,b,c,d\ne", "c1", "reserved"]], Set()) fails BadRow {
-    problem: "the row for a,b,c,d\ne would look like several rows",
-  }
+  expect rewrite(
+    parsed(:reservations, original),
+    [["a,b,c,d\ne", "c1", "reserved"]],
+    Set(),
+  ) fails BadRow { problem: "the row for a,b,c,d\ne would look like several rows" }
 }
 
 // Pieces of cells that mean something to a CSV reader, or to this one.
@@ -342,9 +349,10 @@ fn quoted_row(cells: [Text]) -> Text {
 }
 
 fn read_rows(sheet: Sheet, text: Str) -> Rows {
-  var rows = Rows()
-  layout = each_row(text, sheet.columns(), (_, cells, _) => rows.push(cells))
-  [layout.header] + rows
+  file = parsed(sheet, text)
+  var rows: Rows = [file.layout.header]
+  file.each_row(row => rows.push(row.cells))
+  rows
 }
 
 test "whatever its cells hold, a rewritten row reads back, or else no file could hold it" (
@@ -359,7 +367,7 @@ test "whatever its cells hold, a rewritten row reads back, or else no file could
     course = "{unpadded(draw_awkward(edit rng))}"
     row: List<Text> = [note, course, student]
     if student.is_empty() or course.is_empty() { continue }
-    text = rewrite(:requests, original, [[student, course]], Set()) catch _ {
+    text = rewrite(parsed(:requests, original), [[student, course]], Set()) catch _ {
       expect read_rows(:requests, quoted_row(header) + quoted_row(row)) fails BadLine { .. }
       continue
     }
@@ -372,9 +380,10 @@ test "a copy's row is left out, and the others keep their order and their cells"
   mark = each("", "\u{feff}")
   (header, first, last) = ("note,edition, barcode ,note", " a ,8e, c3 ,\"c2,\r\nc4\"", "c2,c2,c1,")
   original = "{mark}{header}\r\n{first}\r\n\r\n\"wet\nand torn\",8e,c2\u{a0},\r\n{last}"
-  expect without_copies(original, Set.of(["c2"])) == "{mark}{header}\n{first}\n{last}\n"
-  expect without_copies(original, Set.of(["c1", "c2", "c3"])) == "{mark}{header}\n"
-  expect without_copies(original, Set()) == original
+  expect without_copies(parsed(:copies, original), Set.of(["c2"]))
+    == "{mark}{header}\n{first}\n{last}\n"
+  expect without_copies(parsed(:copies, original), Set.of(["c1", "c2", "c3"])) == "{mark}{header}\n"
+  expect without_copies(parsed(:copies, original), Set()) == original
 }
 
 test "whatever their cells hold, the copies that are left read back" (seed: u64) {
@@ -384,6 +393,7 @@ test "whatever their cells hold, the copies that are left read back" (seed: u64)
     row = List.filled_by(3, _ => draw_awkward(edit rng))
     original = quoted_row(header) + ",8e,gone\n" + quoted_row(row)
     rows = read_rows(:copies, original) catch _ { continue }
-    expect read_rows(:copies, without_copies(original, Set.of(["gone"]))) == [header] + rows[2..]
+    expect read_rows(:copies, without_copies(parsed(:copies, original), Set.of(["gone"])))
+      == [header] + rows[2..]
   }
 }
