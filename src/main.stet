@@ -9,6 +9,7 @@ import system
 import ./events
 import ./named_csv { Span }
 import ./report
+import ./rewriting
 import ./saving
 import ./sheets { LoadedFile, Sheet }
 import ./spellings
@@ -117,7 +118,7 @@ fn run(options: Options) {
   }
 
   if options.save is some(folder) {
-    today = saving.Originals { copies, courses, requests, reservations }
+    today = rewriting.Originals { copies, courses, requests, reservations }
     after = allocator.records_after(desk, allocation) catch _ {
       panic("it's this desk's allocation")
     }

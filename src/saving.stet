@@ -1,51 +1,23 @@
 // Saves tomorrow's four files in a new folder.
-import allocator { Desk }
 import error
 import file_trees
 import io
 import system { OpenFile }
 import unix
-import ./events { Changes }
-import ./named_csv { BadRow }
 import ./renames { RenameWatcher }
-import ./sheets { LoadedFile }
+import ./rewriting { Files }
 
 // These must match how `file_trees` names the hidden folder of an unfinished save, or a save could
 // remove one of its own inputs. end_to_end/failed_saves.tests checks that they do.
 const hidden_prefix = ".partial-tree-of-"
 const max_name_bytes = 255
 
-// Today's four files.
-pub data Originals {
-  copies: LoadedFile,
-  courses: LoadedFile,
-  requests: LoadedFile,
-  reservations: LoadedFile,
-}
-
-// The text of each file.
-pub data Files { copies: Text, courses: Text, requests: Text, reservations: Text }
-
-// Returns these files with the desk's requests and reservations, and without the withdrawn copies.
-// The students who joined the line since the files were read get new rows.
-pub fn Originals.updated(self, desk: Desk, changes: Changes) -> Files fails BadRow {
-  requests: List<List<Text>> = desk.requests.map((student, course) => [student, course])
-  reservations: List<List<Text>> =
-    desk.reservations.map((student, held) => [student, held.barcode, "{held.status.name}"])
-  Files {
-    copies: sheets.without_copies(@copies, Set.of(changes.withdrawn.keys())),
-    courses: @courses.text,
-    requests: sheets.rewrite(@requests, requests, changes.joined),
-    reservations: sheets.rewrite(@reservations, reservations, changes.joined),
-  }
-}
-
-fn Files.by_name(self) -> List<(Str, Str)> {
+fn by_name(files: Files) -> List<(Str, Str)> {
   [
-    ("copies.csv", @copies),
-    ("courses.csv", @courses),
-    ("requests.csv", @requests),
-    ("reservations.csv", @reservations),
+    ("copies.csv", files.copies),
+    ("courses.csv", files.courses),
+    ("requests.csv", files.requests),
+    ("reservations.csv", files.reservations),
   ]
 }
 
@@ -105,14 +77,14 @@ fn write_folder(folder: Path, files: Files, edit watcher: RenameWatcher) {
   // allow(bypassed-provider): the watcher only has to see the rename.
   with FileControl = edit watcher {
     file_trees.save_tree_with(folder, options, tree => {
-      for (name, text) in files.by_name() { tree.add_file(name, add => add(text)) }
+      for (name, text) in by_name(files) { tree.add_file(name, add => add(text)) }
     })
   }
 }
 
 // The files are removed through this run's own open folder, since its name may be another's by now.
 fn take_back(folder: Path, own: OpenFile, files: Files) {
-  for (name, _) in files.by_name() {
+  for (name, _) in by_name(files) {
     remove_durably(own, name) catch reason { fail io.error("{folder}/{name}", reason) }
   }
 

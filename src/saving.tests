@@ -9,7 +9,7 @@ pub const max_disk_calls = 130
 const records = Files { copies: "a", courses: "b", requests: "c", reservations: "d" }
 
 fn is_whole(folder: Str) -> Bool {
-  records.by_name().all(((name, text)) => Fs.files.get("{folder}/{name}") == text.bytes)
+  by_name(records).all(((name, text)) => Fs.files.get("{folder}/{name}") == text.bytes)
 }
 
 test "a save that's repeated while the disk fails leaves the first one's folder" {

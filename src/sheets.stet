@@ -1,9 +1,6 @@
-// Reads and writes the desk's CSV files. Columns are found by name, and any others are only kept.
+// The desk's four files: the columns that each needs, and how its rows are added to a `Desk`.
 import allocator { Desk, Status }
-import csv
 import ./named_csv { BadLine, BadRow, Choice, Layout, Outline, Row, Span, check_filled }
-
-const byte_order_mark = "\u{feff}"
 
 pub type Sheet = copies | courses | requests | reservations
 
@@ -60,41 +57,4 @@ fn add_record(edit desk: Desk, sheet: Sheet, values: [Str]) {
       desk.add_reservation(values[0], values[1], status)
     }
   }
-}
-
-// Returns the requests' or the reservations' file again, with these rows of values. A student keeps
-// the extra cells that they have in `original`, unless they've `joined` the line since.
-pub fn rewrite(original: LoadedFile, rows: [List<Text>], joined: Set<Text>) -> Text {
-  var earlier = Map<Text, List<Text>>()
-  original.each_row(row => {
-    student = row.values[0]
-    if not joined.has(student) { earlier[student] = row.cells }
-  })
-
-  var text = start_file(original)
-  for values in rows {
-    csv.add_exact_row(edit text, original.layout.row(values, earlier.get(values[0])), ',', :lf)
-  }
-
-  text
-}
-
-// Returns the copies' file without these barcodes' rows. The others' cells stay as they were read.
-pub fn without_copies(original: LoadedFile, barcodes: Set<Text>) -> Text {
-  claim if barcodes.is_empty() { result == original.text }
-
-  if barcodes.is_empty() { return original.text }
-  var text = start_file(original)
-  original.each_row(row => {
-    if not barcodes.has(row.values[0]) { csv.add_exact_row(edit text, row.cells, ',', :lf) }
-  })
-
-  text
-}
-
-// Returns the header row, after any byte-order mark that `original` has.
-fn start_file(original: LoadedFile) -> Text {
-  var text: Text = if original.text.starts_with(byte_order_mark) { byte_order_mark } else { "" }
-  csv.add_exact_row(edit text, original.layout.header, ',', :lf)
-  text
 }
