@@ -84,9 +84,10 @@ pub fn Layout.check_for_joined_row(self, choice: Choice) fails BadRow {
   }
 }
 
-// Returns a row with these values in the needed columns. The others are as in `earlier`, or blank.
-// It fails if `each_row` would refuse that row.
-pub fn Layout.row(self, values: [Text], earlier: List<Text>? = none) -> List<Text> fails BadRow {
+// Returns a row's cells, with these values in the needed columns. The others are as in `earlier`,
+// or blank. It fails if `each_row` would refuse that row.
+pub fn Layout.cells_for(self, values: [Text], earlier: List<Text>? = none) -> List<Text>
+    fails BadRow {
   var cells = earlier else List<Text>.filled(@header.size, "")
   for column, at in @positions { cells[at] = values[column] }
   if is_header(cells, @columns) {
@@ -99,6 +100,9 @@ pub fn Layout.row(self, values: [Text], earlier: List<Text>? = none) -> List<Tex
 
   cells
 }
+
+// Fails if a new row with these values wouldn't read back.
+pub fn Layout.check_can_hold(self, values: [Text]) fails BadRow { _ = @cells_for(values) }
 
 // Moves to the next row that has anything in it. Returns false if there's none. It adds each row of
 // several lines to `spans`, even an empty one.
@@ -127,7 +131,7 @@ fn looks_like_several_rows(row: [Text]) -> Bool {
     and row.join(",").lines().count(line => line.count(",") >= row.size - 1) > 1
 }
 
-// Joined exports may order their columns differently, so a name counts in any cell.
+// A second export in one file may order its columns differently, so a name counts in any cell.
 fn is_header(row: [Text], columns: [Text]) -> Bool {
   columns.all(column => row.any(cell => unpadded(cell) == column))
 }

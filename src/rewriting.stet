@@ -19,7 +19,7 @@ pub data Originals {
 pub data Files { copies: Text, courses: Text, requests: Text, reservations: Text }
 
 // Returns these files with the desk's requests and reservations, and without the withdrawn copies.
-// The students who joined the line since the files were read get new rows.
+// The students who made a request since the files were read get new rows.
 pub fn Originals.updated(self, desk: Desk, changes: Changes) -> Files fails BadRow {
   requests: List<List<Text>> = desk.requests.map((student, course) => [student, course])
   reservations: List<List<Text>> =
@@ -27,23 +27,28 @@ pub fn Originals.updated(self, desk: Desk, changes: Changes) -> Files fails BadR
   Files {
     copies: without_copies(@copies, Set.of(changes.withdrawn.keys())),
     courses: @courses.text,
-    requests: rewrite(@requests, requests, changes.joined),
-    reservations: rewrite(@reservations, reservations, changes.joined),
+    requests: rewrite(@requests, requests, changes.newcomers),
+    reservations: rewrite(@reservations, reservations, changes.newcomers),
   }
 }
 
 // Returns the requests' or the reservations' file again, with these rows of values. A student keeps
-// the extra cells that they have in `original`, unless they've `joined` the line since.
-fn rewrite(original: LoadedFile, rows: [List<Text>], joined: Set<Text>) -> Text {
+// the extra cells that they have in `original`, unless they're one of the `newcomers`.
+fn rewrite(original: LoadedFile, rows: [List<Text>], newcomers: Set<Text>) -> Text {
   var earlier = Map<Text, List<Text>>()
   original.each_row(row => {
     student = row.values[0]
-    if not joined.has(student) { earlier[student] = row.cells }
+    if not newcomers.has(student) { earlier[student] = row.cells }
   })
 
   var text = start_file(original)
   for values in rows {
-    csv.add_exact_row(edit text, original.layout.row(values, earlier.get(values[0])), ',', :lf)
+    csv.add_exact_row(
+      edit text,
+      original.layout.cells_for(values, earlier.get(values[0])),
+      ',',
+      :lf,
+    )
   }
 
   text

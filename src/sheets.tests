@@ -228,16 +228,18 @@ test "a note may have several lines, and commas too" {
 }
 
 // The second export may have other columns than the first, in another order.
-test "two joined exports are refused at the second header, whatever their columns" (seed: u64) {
+test "two exports in one file are refused at the second header, whatever their columns" (
+  seed: u64,
+) {
   var rng = random.new(seed), desk = Desk.new()
   for sheet in Sheet.all {
     rows = draw_columns(edit rng, odd_rows(sheet))
     first = rows[..rng.between(1, rows.size)]
     second = if rng.chance(0.5) { rows } else { draw_columns(edit rng, odd_rows(sheet)) }
     (text, lines) = draw_with_gaps(edit rng, first + second)
-    var joined = copy desk
+    var scratch = copy desk
     line = lines[first.size]
-    expect load(edit joined, sheet, text) fails BadLine {
+    expect load(edit scratch, sheet, text) fails BadLine {
       line,
       problem: "this row repeats the header",
     }

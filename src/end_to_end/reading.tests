@@ -59,7 +59,7 @@ test "ditto marks in a column of notes can't hide a reservation" with scenarios 
   })
 }
 
-test "a header that's repeated, as in two joined exports, doesn't become a student" with scenarios {
+test "a header that's repeated, as by a second export, doesn't become a student" with scenarios {
   with_machine(() => {
     write_records(
       "C1,calc-8e\nbarcode,edition\nC2,calc-8e\n",
