@@ -7,12 +7,11 @@ import cli
 import io
 import system
 import ./events
-import ./named_csv { Span }
 import ./report
 import ./rewriting
 import ./saving
 import ./sheets { LoadedFile, Sheet }
-import ./spellings
+import ./warnings
 
 // Matches students to textbook copies, and moves uncollected reservations to serve as many as
 // possible. Each file is CSV with a header row, and none of them is changed.
@@ -51,22 +50,15 @@ fn read_text(file: cli.File) -> Text {
   io.read_text(file.path()) catch e { fail Failure.bad_input(e.unquoted()) }
 }
 
-// A row of several lines may be a real note, or may hide other rows.
-fn span_warnings(file: cli.File, spans: [Span]) -> List<Text> {
-  spans.map(span => {
-    "{file.path()}:{span.first_line}: a quote continues this row to line {span.last_line}"
-  })
-}
-
 fn load_file(
   edit desk: Desk,
   sheet: Sheet,
   file: cli.File,
-  edit warnings: List<Text>,
+  edit row_warnings: List<Text>,
 ) -> LoadedFile {
   text = read_text(file)
   loaded = sheets.load(edit desk, sheet, text) catch e { fail bad_line(file, e.line, e.problem) }
-  warnings += span_warnings(file, loaded.spans)
+  row_warnings += warnings.about_rows(file.path(), loaded.spans)
   loaded
 }
 
@@ -74,14 +66,14 @@ fn apply_events(
   edit desk: Desk,
   file: cli.File,
   requests: LoadedFile,
-  edit warnings: List<Text>,
+  edit row_warnings: List<Text>,
 ) -> events.Changes {
   text = read_text(file)
   applied = events.apply(edit desk, text, requests.layout) catch e {
     fail bad_line(file, e.line, e.problem)
   }
 
-  warnings += span_warnings(file, applied.spans)
+  row_warnings += warnings.about_rows(file.path(), applied.spans)
   applied.changes
 }
 
@@ -94,13 +86,13 @@ fn run(options: Options) {
     fail Failure.bad_input("{folder.text()}: something already has that name")
   }
 
-  var desk = Desk.new(), warnings = List<Text>()
-  copies = load_file(edit desk, :copies, options.copies, edit warnings)
-  courses = load_file(edit desk, :courses, options.courses, edit warnings)
-  requests = load_file(edit desk, :requests, options.requests, edit warnings)
-  reservations = load_file(edit desk, :reservations, options.reservations, edit warnings)
+  var desk = Desk.new(), row_warnings = List<Text>()
+  copies = load_file(edit desk, :copies, options.copies, edit row_warnings)
+  courses = load_file(edit desk, :courses, options.courses, edit row_warnings)
+  requests = load_file(edit desk, :requests, options.requests, edit row_warnings)
+  reservations = load_file(edit desk, :reservations, options.reservations, edit row_warnings)
   changes = match options.events {
-    some(file) => apply_events(edit desk, file, requests, edit warnings)
+    some(file) => apply_events(edit desk, file, requests, edit row_warnings)
     none => events.Changes {}
   }
 
@@ -110,8 +102,7 @@ fn run(options: Options) {
     fail bad_line(file, changes.withdrawn[e.barcode], e.text())
   }
 
-  warnings += spellings.warnings(desk)
-  for warning in warnings { print_message("warning: {warning}") }
+  for warning in row_warnings + warnings.about_names(desk) { print_message("warning: {warning}") }
 
   io.with_stdout(printer => printer(report.render(desk, allocation))) catch e {
     fail Failure.write_failed("the output is incomplete: {e.text()}")

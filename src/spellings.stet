@@ -3,23 +3,10 @@ import allocator { Desk }
 import unicode
 import ./padding
 
-// Returns a warning for each set of names that look alike.
-pub fn warnings(desk: Desk) -> List<Text> {
-  students = same_looking(desk.requests.keys()).map(names => warning("students", names))
-  barcodes = same_looking(desk.copies.keys()).map(names => warning("barcodes", names))
-  students + barcodes + similar_editions(desk).map(names => warning("editions", names))
-}
-
-fn warning(kind: Str, names: [Text]) -> Text {
-  quoted = names.map(name => "\"{name}\"").join(", ")
-  "these look alike, but count as different {kind}: {quoted}"
-}
-
-// Returns each set of names that differ only in invisible marks or in how their accents are typed,
-// spelled so that the difference shows.
-fn same_looking(names: [Text]) -> List<List<Text>> {
+// Returns each set of names that differ only in invisible marks or in how their accents are typed.
+pub fn same_looking(names: [Text]) -> List<List<Text>> {
   if names.all(name => name.is_ascii()) { return [] }  // This saves time on most desks.
-  sets_by(names, name => appearance(name)).map(set => set.map(name => with_code_points(name)))
+  sets_by(names, name => appearance(name))
 }
 
 // The marks go first, since one may come between a letter and its accent.
@@ -32,21 +19,8 @@ fn appearance(name: Str) -> Text {
   unicode.nfc(visible)
 }
 
-fn with_code_points(name: Str) -> Text {
-  var shown = ""
-  for character in name.chars {
-    code = Int(character)
-    if code < 0x80 {
-      shown.push_char(character)
-    } else {
-      shown.add("<U+{code.hex(4).upper_ascii()}>")
-    }
-  }
-
-  shown
-}
-
-fn similar_editions(desk: Desk) -> List<List<Text>> {
+// Returns each set of editions that differ only in hyphens, spaces or the case of A to Z.
+pub fn similar_editions(desk: Desk) -> List<List<Text>> {
   var editions = Set<Text>()
   for _, edition in desk.copies { editions.add(edition) }
   for _, accepted in desk.courses { editions.extend(accepted) }
