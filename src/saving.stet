@@ -1,9 +1,11 @@
 // Saves tomorrow's four files in a new folder.
+import allocator { Allocation }
 import error
 import file_trees
 import io
 import system { OpenFile }
 import unix
+import ./inputs { Inputs }
 import ./renames { RenameWatcher }
 import ./rewriting { Files }
 
@@ -26,9 +28,21 @@ pub fn is_taken(folder: Path) -> Bool {
   io.exists(folder) catch _ { false }
 }
 
+// Creates the folder, with the records as they stand after an allocation of today's desk.
+pub fn save(folder: Path, today: Inputs, allocation: Allocation) {
+  claim never uses files except [files.read, create_folder]
+
+  for input in today.paths.all() { check_is_spared(folder, input) }
+  after = allocator.records_after(today.desk, allocation) catch _ {
+    panic("it's this desk's allocation")
+  }
+
+  create_folder(folder, today.originals.updated(after, today.changes))
+}
+
 // A save clears away the hidden folder that an unfinished one of that name left. This fails if the
 // input is in there.
-pub fn check_is_spared(folder: Path, input: Path) {
+fn check_is_spared(folder: Path, input: Path) {
   real_path = io.real_path(input) catch e {
     if e.reason is not :missing | :denied { fail e }
     input.display()  // A pipe has no other path.
@@ -50,7 +64,7 @@ fn may_hide_save_of(hidden: Str, name: [u8]) -> Bool {
 }
 
 // The folder appears whole or not at all. If the save then fails, it tries to take the folder back.
-pub fn save(folder: Path, files: Files) {
+fn create_folder(folder: Path, files: Files) {
   var watcher = RenameWatcher {}
   write_folder(folder, files, edit watcher) catch e {
     if watcher.renamed is some(own) {

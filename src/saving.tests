@@ -13,15 +13,15 @@ fn is_whole(folder: Str) -> Bool {
 }
 
 test "a save that's repeated while the disk fails leaves the first one's folder" {
-  save("tue", records)
+  create_folder("tue", records)
   expect is_whole("tue")
   Fs.failing_calls = [0]
-  expect save("tue", records) fails error.Error { .. }
+  expect create_folder("tue", records) fails error.Error { .. }
   expect is_whole("tue")
 }
 
 fn outcome(folder: Path) -> Text {
-  save(folder, records) catch e { return "{e}" }
+  create_folder(folder, records) catch e { return "{e}" }
   "saved"
 }
 
@@ -29,7 +29,7 @@ const left_alone =
   "the disk failed, and this run can't tell whether what's there is its own, so it left it"
 
 test "a save says that it left a folder, even if it can't see whether there is one" {
-  save("tue", records)
+  create_folder("tue", records)
   Fs.failing_calls = List.filled(each(1, 100), 0)
   expect outcome("tue") == left_alone
 }
@@ -54,7 +54,7 @@ test "taking a folder back spares one that has been saved in its place" {
   var watcher = RenameWatcher {}
   write_folder("tue", records, edit watcher)
   if each(true, false) { io.rename("tue", "moved") } else { io.remove_tree("tue") }
-  save("tue", records)
+  create_folder("tue", records)
   own = watcher.renamed else panic("the folder was put in place")
   take_back("tue", own, records) catch io.Error { reason: :missing, .. } {}
   expect is_whole("tue")
