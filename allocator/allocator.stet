@@ -3,7 +3,7 @@
 
 pub module
 
-part proofs/next_day
+part proofs/allocator, proofs/next_day
 
 import ./audit
 import ./counter
@@ -272,27 +272,47 @@ spec fn lists_the_waiting(records: Desk, assignments: Map<Text, Text>, waiting: 
   }) and (every student, _ in records.requests { assignments.has(student) or waiting.has(student) })
 }
 
-// Only holders are ahead of a holder, so serving this one would break another promise.
-proof fn promise_cannot_be_kept(records: Desk, assignments: Map<Text, Text>, student: Text) {
-  require records.reservations.has(student)
-  require rules.would_displace(records, assignments.keys(), student)
-  claim rules.has_no_answer(records)
+spec fn stocks_every_reservation(records: Desk) -> Bool {
+  every _, held in records.reservations { records.copies.has(held.barcode) }
 }
 
-// The copies in `kept` are all still on file once the stranded students' are gone.
-proof fn others_have_an_answer(
-  records: Desk,
-  kept: Map<Text, Text>,
-  stranded: [Text],
-  others: Desk,
-) {
-  require stranding.strands_the_rest(records, kept), identical(others, records.without(stranded))
-  require every student: Text {
-    stranded.has(student) == (records.reservations.has(student) and not kept.has(student))
+// A student who was assigned nothing, as a stranded one is, keeps whatever reservation they had.
+spec fn reservation_after(records: Desk, allocation: Allocation, student: Str) -> Reservation? {
+  if not records.requests.has(student) { return none }
+  held = records.reservations.get(student)
+  if held is some(own) and own.status is :collected { return own }
+  barcode = allocation.assignments.get(student) else return held
+  Reservation { barcode, status: :reserved }
+}
+
+spec fn has_same_requests(records: Desk, after: Desk) -> Bool {
+  identical(after.copies, records.copies)
+    and identical(after.courses, records.courses)
+    and identical(after.requests, records.requests)
+}
+
+spec fn stands_after(records: Desk, allocation: Allocation, after: Desk) -> Bool {
+  has_same_requests(records, after) and every student: Text {
+    after.reservations.get(student) == reservation_after(records, allocation, student)
   }
+}
 
-  claim lacks_the_stranded(records, stranded, others)
-  claim rules.is_allowed(others, kept)
+// An assignment isn't recorded if its student has left the line, or has collected a copy.
+spec fn reserves_acceptable_copies(records: Desk, allocation: Allocation) -> Bool {
+  every student, barcode in allocation.assignments {
+    if records.requests.has(student) and not records.has_collected(student) {
+      rules.is_acceptable(records, student, barcode)
+    }
+  }
+}
 
-  drops_the_stranded(records, stranded, others)
+// Each reservation would also be for a copy that the desk owns, and no two for the same one.
+spec fn can_be_recorded(records: Desk, allocation: Allocation) -> Bool {
+  reserves_acceptable_copies(records, allocation) and every student, _ in records.requests {
+    if reservation_after(records, allocation, student) is some(held) {
+      records.copies.has(held.barcode) and every other, _ in records.requests {
+        other == student or reservation_after(records, allocation, other)?.barcode != held.barcode
+      }
+    }
+  }
 }
