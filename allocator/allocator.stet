@@ -40,10 +40,16 @@ pub data Move { from: Text, to: Text }
 //
 // It only fails if a reserved copy has been withdrawn, and no reshuffle can replace it.
 pub fn allocate(records: Desk) -> Allocation fails NoReplacement {
+  // It fails just if some holder can't be left with any book, which takes a withdrawal.
   claim fails == rules.breaks_a_promise(records)
   claim if stocks_every_reservation(records) { succeeds }
+
+  claim if succeeds { nobody_loses_their_book(records, result) }
+
+  // Leaving aside the stranded, the arrangement is allowed, the largest, fair and truly reported.
   claim if succeeds { keeps_every_rule(records.without(result.stranded), result) }
-  claim if succeeds { rules.is_in_request_order(records, result.stranded) }
+
+  // A student is only stranded if there's no other way.
   claim if succeeds {
     result.stranded.is_empty() == not rules.has_no_answer(records)
   }
@@ -56,21 +62,10 @@ pub fn allocate(records: Desk) -> Allocation fails NoReplacement {
     }
   }
 
-  // Nobody loses their book, and nobody is sent for a copy that a stranded student has.
-  claim if succeeds {
-    every student, reservation in records.reservations {
-      if result.stranded.has(student) {
-        records.copies.has(reservation.barcode)
-          and not rules.is_given(result.assignments, reservation.barcode)
-      } else {
-        rules.gets_acceptable_copy(records, result.assignments, student)
-      }
-    }
-  }
+  claim if succeeds { rules.is_in_request_order(records, result.stranded) }
 
-  claim if succeeds {
-    covers_everyone(records, result) and can_be_recorded(records, result)
-  }
+  // `records_after` accepts the answer. `next_day_serves_the_same` says what those records give.
+  claim if succeeds { can_be_recorded(records, result) }
 
   claim never panics except [network.out_of_ids]
   claim terminates
@@ -233,6 +228,22 @@ fn find_stranded(records: Desk, kept: Map<Text, Text>) -> List<Text> {
 
   records.requests.keys()
     .filter(student => records.reservations.has(student) and not kept.has(student))
+}
+
+// Each holder is either stranded with their own copy, which nobody is sent for, or is assigned an
+// acceptable one. If they've collected a copy, it's that one.
+spec fn nobody_loses_their_book(records: Desk, allocation: Allocation) -> Bool {
+  every student, reservation in records.reservations {
+    if allocation.stranded.has(student) {
+      not allocation.assignments.has(student)
+        and records.copies.has(reservation.barcode)
+        and not rules.is_given(allocation.assignments, reservation.barcode)
+    } else {
+      allocation.assignments.get(student) is some(barcode)
+        and rules.is_acceptable(records, student, barcode)
+        and (reservation.status is :reserved or barcode == reservation.barcode)
+    }
+  }
 }
 
 // All that's promised of an allocation, on a desk where nobody is stranded.

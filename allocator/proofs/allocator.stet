@@ -54,20 +54,12 @@ proof fn others_have_an_answer(
   drops_the_stranded(records, stranded, others)
 }
 
-// The rules of an allocation that the lemmas below need, in terms of the whole desk.
+// This adds nothing to the claims on `allocate`. It restates those that the lemmas need in terms of
+// the whole desk.
 spec fn covers_everyone(records: Desk, allocation: Allocation) -> Bool {
   rules.gives_acceptable_copies(records, allocation.assignments)
     and rules.shares_no_copy(allocation.assignments)
-    and (every student, held in records.reservations {
-      if allocation.stranded.has(student) {
-        not allocation.assignments.has(student)
-          and records.copies.has(held.barcode)
-          and not rules.is_given(allocation.assignments, held.barcode)
-      } else {
-        allocation.assignments.get(student) is some(barcode)
-          and (held.status is :reserved or barcode == held.barcode)
-      }
-    })
+    and nobody_loses_their_book(records, allocation)
     and every student: Text {
       allocation.waiting.has(student)
         == (records.requests.has(student)
@@ -85,6 +77,17 @@ proof fn covers_the_whole_desk(records: Desk, others: Desk, allocation: Allocati
 
   require lists_the_waiting(others, allocation.assignments, allocation.waiting)
   claim covers_everyone(records, allocation)
+}
+
+proof fn claims_cover_everyone(records: Desk, allocation: Allocation) {
+  require nobody_loses_their_book(records, allocation)
+  require keeps_every_rule(records.without(allocation.stranded), allocation)
+  require every student in allocation.stranded { records.reservations.has(student) }
+  claim covers_everyone(records, allocation)
+
+  others = records.without(allocation.stranded)
+  drops_the_stranded(records, allocation.stranded, others)
+  covers_the_whole_desk(records, others, allocation)
 }
 
 proof fn everyone_can_be_recorded(records: Desk, allocation: Allocation) {

@@ -13,6 +13,8 @@ pub proof fn next_day_serves_the_same(records: Desk, after: Desk) {
   if allocate(records) returns today {
     if allocate(after) returns tomorrow {
       if stands_after(records, today, after) {
+        claims_cover_everyone(records, today)
+        claims_cover_everyone(after, tomorrow)
         stay_stranded(records, today, after, tomorrow)
         stay_waiting(records, today, after, tomorrow)
       }
