@@ -41,7 +41,7 @@ pub data Move { from: Text, to: Text }
 // It only fails if a reserved copy has been withdrawn, and no reshuffle can replace it.
 pub fn allocate(records: Desk) -> Allocation fails NoReplacement {
   // It fails just if some holder can't be left with any book, which takes a withdrawal.
-  claim fails == rules.breaks_a_promise(records)
+  claim fails == rules.has_no_tolerable_answer(records)
   claim if stocks_every_reservation(records) { succeeds }
 
   claim if succeeds { nobody_loses_their_book(records, result) }
@@ -70,27 +70,27 @@ pub fn allocate(records: Desk) -> Allocation fails NoReplacement {
   claim never panics except [network.out_of_ids]
   claim terminates
 
-  proof own_copies_break_no_promise(records)
+  proof own_copies_are_tolerable(records)
 
   // This goes first, since the planner replaces copies faster than the search for the stranded.
   if allocate_to_all(records) is some(allocation) {
     proof covers_the_whole_desk(records, records, allocation)
     proof everyone_can_be_recorded(records, allocation)
-    proof breaks_no_promise(records, allocation)
+    proof allocation_is_tolerable(records, allocation)
     return allocation
   }
 
-  kept = stranding.keep_promises(records)
-  stranded = find_stranded(records, kept)
+  served = stranding.serve_holders(records)
+  stranded = find_stranded(records, served)
   others = records.without(stranded)
-  proof others_have_an_answer(records, kept, stranded, others)
+  proof others_have_an_answer(records, served, stranded, others)
   allocation = allocate_to_all(others) else panic("the other promises can be kept")
-  prove every student, _ in kept { allocation.assignments.has(student) }
-  proof stranding.still_irreplaceable(records, kept.keys(), allocation.assignments.keys())
+  prove every student, _ in served { allocation.assignments.has(student) }
+  proof stranding.still_irreplaceable(records, served.keys(), allocation.assignments.keys())
   answer = Allocation { ..allocation, stranded }
   proof covers_the_whole_desk(records, others, answer)
   proof everyone_can_be_recorded(records, answer)
-  proof breaks_no_promise(records, answer)
+  proof allocation_is_tolerable(records, answer)
   answer
 }
 
@@ -219,15 +219,15 @@ fn find_waiting(records: Desk, assignments: Map<Text, Text>) -> List<Text> {
   records.requests.keys().filter(student => not assignments.has(student))
 }
 
-fn find_stranded(records: Desk, kept: Map<Text, Text>) -> List<Text> {
+fn find_stranded(records: Desk, served: Map<Text, Text>) -> List<Text> {
   claim every student: Text {
-    result.has(student) == (records.reservations.has(student) and not kept.has(student))
+    result.has(student) == (records.reservations.has(student) and not served.has(student))
   }
 
   claim rules.is_in_request_order(records, result)
 
   records.requests.keys()
-    .filter(student => records.reservations.has(student) and not kept.has(student))
+    .filter(student => records.reservations.has(student) and not served.has(student))
 }
 
 // Each holder is either stranded with their own copy, which nobody is sent for, or is assigned an

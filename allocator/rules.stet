@@ -116,7 +116,7 @@ pub spec fn is_tolerable(desk: Desk, arrangement: Map<Text, Text>) -> Bool {
 }
 
 // Whatever is done, someone who was promised a book is left without one.
-pub spec fn breaks_a_promise(desk: Desk) -> Bool {
+pub spec fn has_no_tolerable_answer(desk: Desk) -> Bool {
   every arrangement: Map<Text, Text> { not is_tolerable(desk, arrangement) }
 }
 

@@ -21,8 +21,8 @@ type Copies = Map<Text, Text?>
 
 // Returns an acceptable copy for each holder who isn't stranded. That shows that they can all have
 // one, but it isn't their final copy, since it takes no account of newcomers or of needless moves.
-pub fn keep_promises(desk: Desk) -> Map<Text, Text> fails NoReplacement {
-  claim if fails { rules.breaks_a_promise(desk) }
+pub fn serve_holders(desk: Desk) -> Map<Text, Text> fails NoReplacement {
+  claim if fails { rules.has_no_tolerable_answer(desk) }
   claim if succeeds { strands_the_rest(desk, result) }
   claim if succeeds {
     every student, _ in desk.reservations {
@@ -37,12 +37,12 @@ pub fn keep_promises(desk: Desk) -> Map<Text, Text> fails NoReplacement {
   claim terminates
 
   copies = list_copies(desk)
-  var held = starting_holdings(desk, copies)
-  replace_withdrawn(desk, copies, edit held)
+  var holdings = starting_holdings(desk, copies)
+  replace_withdrawn(desk, copies, edit holdings)
   spec var replaced: [Text] = holders_of_withdrawn(desk)
   for student, _ in desk.requests {
-    invariant models(desk, copies, held), held.meets_needs(), held.has_true_zones()
-    invariant has_needs(desk, copies, held, replaced)
+    invariant models(desk, copies, holdings), holdings.meets_needs(), holdings.has_true_zones()
+    invariant has_needs(desk, copies, holdings, replaced)
     invariant every earlier in replaced {
       is_movable_misfit(desk, earlier)
         and (holds_withdrawn_copy(desk, earlier)
@@ -61,16 +61,16 @@ pub fn keep_promises(desk: Desk) -> Map<Text, Text> fails NoReplacement {
 
     reservation = desk.reservations.get(student) else continue
     holder = number(copies, reservation.barcode)
-    spec before = held
-    held.replace(holder)
+    spec before = holdings
+    holdings.replace(holder)
     spec earlier_replaced = replaced
-    spec replaced = if held.needs[holder] != before.needs[holder] {
+    spec replaced = if holdings.needs[holder] != before.needs[holder] {
       replaced + [student]
     } else {
       replaced
     }
 
-    prove if held.needs[holder] is :acceptable_or_own(_) {
+    prove if holdings.needs[holder] is :acceptable_or_own(_) {
       rules.is_irreplaceable(desk, earlier_replaced, student)
     } by {
       ruled_out_is_irreplaceable(desk, copies, before, earlier_replaced, student)
@@ -79,42 +79,45 @@ pub fn keep_promises(desk: Desk) -> Map<Text, Text> fails NoReplacement {
     proof still_irreplaceable(desk, earlier_replaced, replaced)
   }
 
-  held.restore_own_copies()
-  kept = acceptable_copies(desk, copies, held)
-  proof keeps_the_replaced(desk, copies, held, replaced, kept)
-  proof still_irreplaceable(desk, replaced, kept.keys())
+  holdings.restore_own_copies()
+  served = acceptable_copies(desk, copies, holdings)
+  proof serves_the_replaced(desk, copies, holdings, replaced, served)
+  proof still_irreplaceable(desk, replaced, served.keys())
 
-  kept
+  served
 }
 
-// The holders in `kept` have different acceptable copies, and none of those is another holder's
-// unless that holder is in `kept` too.
-pub spec fn strands_the_rest(desk: Desk, kept: Map<Text, Text>) -> Bool {
-  rules.gives_acceptable_copies(desk, kept)
-    and rules.shares_no_copy(kept)
-    and (every student, barcode in kept {
+// The holders in `served` have different acceptable copies, and none of those is another holder's
+// unless that holder is in `served` too.
+pub spec fn strands_the_rest(desk: Desk, served: Map<Text, Text>) -> Bool {
+  rules.gives_acceptable_copies(desk, served)
+    and rules.shares_no_copy(served)
+    and (every student, barcode in served {
       desk.reservations.get(student) is some(reservation)
         and (reservation.status is :reserved or barcode == reservation.barcode)
     })
     and every student, reservation in desk.reservations {
-      kept.has(student) or not rules.is_given(kept, reservation.barcode)
+      served.has(student) or not rules.is_given(served, reservation.barcode)
     }
 }
 
 // The holders of withdrawn copies go first, since they have no copy to be stranded with.
-fn replace_withdrawn(desk: Desk, copies: Copies, edit held: Holdings) fails NoReplacement {
-  proved require models(desk, copies, held), held.meets_needs(), held.has_true_zones()
-  proved require has_needs(desk, copies, held, [])
-  claim models(desk, copies, held), held.meets_needs(), held.has_true_zones()
-  claim if succeeds { has_needs(desk, copies, held, holders_of_withdrawn(desk)) }
-  claim if fails { rules.breaks_a_promise(desk) }
+fn replace_withdrawn(desk: Desk, copies: Copies, edit holdings: Holdings) fails NoReplacement {
+  proved require models(desk, copies, holdings), holdings.meets_needs(), holdings.has_true_zones()
+  proved require has_needs(desk, copies, holdings, [])
+  claim models(desk, copies, holdings), holdings.meets_needs(), holdings.has_true_zones()
+  claim if succeeds {
+    has_needs(desk, copies, holdings, holders_of_withdrawn(desk))
+  }
+
+  claim if fails { rules.has_no_tolerable_answer(desk) }
   claim never panics
   claim terminates
 
   spec var replaced: [Text] = []
   for student, _ in desk.requests {
-    invariant models(desk, copies, held), held.meets_needs(), held.has_true_zones()
-    invariant has_needs(desk, copies, held, replaced)
+    invariant models(desk, copies, holdings), holdings.meets_needs(), holdings.has_true_zones()
+    invariant has_needs(desk, copies, holdings, replaced)
     invariant every name: Text {
       replaced.has(name) == (holds_withdrawn_copy(desk, name) and not _rest.has(name))
     }
@@ -122,9 +125,9 @@ fn replace_withdrawn(desk: Desk, copies: Copies, edit held: Holdings) fails NoRe
     reservation = desk.reservations.get(student) else continue
     if desk.copies.has(reservation.barcode) { continue }
     holder = number(copies, reservation.barcode)
-    spec before = held
-    held.replace(holder)
-    if held.needs[holder] is :acceptable_or_own(_) {
+    spec before = holdings
+    holdings.replace(holder)
+    if holdings.needs[holder] is :acceptable_or_own(_) {
       proof ruled_out_is_irreplaceable(desk, copies, before, replaced, student)
       fail NoReplacement { student, barcode: reservation.barcode }
     }
@@ -133,17 +136,17 @@ fn replace_withdrawn(desk: Desk, copies: Copies, edit held: Holdings) fails NoRe
   }
 }
 
-fn acceptable_copies(desk: Desk, copies: Copies, held: Holdings) -> Map<Text, Text> {
-  proved require held.needs.size == copies.size
-  claim lists_acceptable_copies(desk, copies, held, result)
+fn acceptable_copies(desk: Desk, copies: Copies, holdings: Holdings) -> Map<Text, Text> {
+  proved require holdings.needs.size == copies.size
+  claim lists_acceptable_copies(desk, copies, holdings, result)
 
-  var kept = Map<Text, Text>()
+  var served = Map<Text, Text>()
   for student, reservation in desk.reservations {
-    barcode = copies.key_at(held.copy_of[number(copies, reservation.barcode)])
-    if desk.can_use(student, barcode) { kept[student] = barcode }
+    barcode = copies.key_at(holdings.copy_of[number(copies, reservation.barcode)])
+    if desk.can_use(student, barcode) { served[student] = barcode }
   }
 
-  kept
+  served
 }
 
 fn list_copies(desk: Desk) -> Copies {
@@ -151,8 +154,8 @@ fn list_copies(desk: Desk) -> Copies {
 
   var copies = Copies()
   for barcode, edition in desk.copies { copies[barcode] = edition }
-  for _, held in desk.reservations {
-    if not copies.has(held.barcode) { copies[held.barcode] = none }
+  for _, reservation in desk.reservations {
+    if not copies.has(reservation.barcode) { copies[reservation.barcode] = none }
   }
 
   copies

@@ -36,20 +36,20 @@ proof fn drops_the_stranded(records: Desk, stranded: [Text], others: Desk) {
   claim lacks_the_stranded(records, stranded, others)
 }
 
-// The copies in `kept` are all still on file once the stranded students' are gone.
+// The copies in `served` are all still on file once the stranded students' are gone.
 proof fn others_have_an_answer(
   records: Desk,
-  kept: Map<Text, Text>,
+  served: Map<Text, Text>,
   stranded: [Text],
   others: Desk,
 ) {
-  require stranding.strands_the_rest(records, kept), identical(others, records.without(stranded))
+  require stranding.strands_the_rest(records, served), identical(others, records.without(stranded))
   require every student: Text {
-    stranded.has(student) == (records.reservations.has(student) and not kept.has(student))
+    stranded.has(student) == (records.reservations.has(student) and not served.has(student))
   }
 
   claim lacks_the_stranded(records, stranded, others)
-  claim rules.is_allowed(others, kept)
+  claim rules.is_allowed(others, served)
 
   drops_the_stranded(records, stranded, others)
 }
@@ -95,16 +95,16 @@ proof fn everyone_can_be_recorded(records: Desk, allocation: Allocation) {
   claim can_be_recorded(records, allocation)
 }
 
-proof fn breaks_no_promise(records: Desk, allocation: Allocation) {
+proof fn allocation_is_tolerable(records: Desk, allocation: Allocation) {
   require covers_everyone(records, allocation)
-  claim not rules.breaks_a_promise(records)
+  claim not rules.has_no_tolerable_answer(records)
 
   prove rules.is_tolerable(records, copies_held(records, allocation.assignments))
 }
 
 // So records with no withdrawal, and those after any allocation, can always be allocated.
-proof fn own_copies_break_no_promise(records: Desk) {
-  claim if stocks_every_reservation(records) { not rules.breaks_a_promise(records) }
+proof fn own_copies_are_tolerable(records: Desk) {
+  claim if stocks_every_reservation(records) { not rules.has_no_tolerable_answer(records) }
 
   own = copies_held(records, Map())
   prove if stocks_every_reservation(records) { rules.is_tolerable(records, own) }

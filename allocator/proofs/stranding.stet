@@ -20,7 +20,7 @@ spec fn is_movable_misfit(desk: Desk, student: Str) -> Bool {
 }
 
 spec fn holds_withdrawn_copy(desk: Desk, student: Str) -> Bool {
-  desk.reservations.get(student) is some(held) and not desk.copies.has(held.barcode)
+  desk.reservations.get(student) is some(reservation) and not desk.copies.has(reservation.barcode)
 }
 
 spec fn holders_of_withdrawn(desk: Desk) -> [Text] {
@@ -29,7 +29,7 @@ spec fn holders_of_withdrawn(desk: Desk) -> [Text] {
 
 spec fn lists_every_copy(desk: Desk, copies: Copies) -> Bool {
   (every barcode, _ in desk.copies { copies.has(barcode) })
-    and (every _, held in desk.reservations { copies.has(held.barcode) })
+    and (every _, reservation in desk.reservations { copies.has(reservation.barcode) })
     and every barcode, edition in copies { edition == desk.copies.get(barcode) }
 }
 
@@ -38,12 +38,12 @@ spec fn accepts(editions: [Text], edition: Text?) -> Bool {
 }
 
 // Each course accepts the same copies in both.
-spec fn models(desk: Desk, copies: Copies, held: Holdings) -> Bool {
+spec fn models(desk: Desk, copies: Copies, holdings: Holdings) -> Bool {
   lists_every_copy(desk, copies)
-    and held.edition_of.size == copies.size
-    and held.accepted.size == desk.courses.size
-    and every course, listed in held.accepted {
-      every at, edition in held.edition_of {
+    and holdings.edition_of.size == copies.size
+    and holdings.accepted.size == desk.courses.size
+    and every course, listed in holdings.accepted {
+      every at, edition in holdings.edition_of {
         listed.has(edition) == accepts(desk.courses.value_at(course), copies.value_at(at))
       }
     }
@@ -60,27 +60,27 @@ spec fn need_of(desk: Desk, replaced: [Text], student: Str) -> Need {
 }
 
 // Each student with a reservation has their need, and every other holder is a stand-in.
-spec fn has_needs(desk: Desk, copies: Copies, held: Holdings, replaced: [Text]) -> Bool {
-  held.needs.size == copies.size
+spec fn has_needs(desk: Desk, copies: Copies, holdings: Holdings, replaced: [Text]) -> Bool {
+  holdings.needs.size == copies.size
     and (every student, _ in desk.reservations {
-      held.needs.get(own_number(desk, copies, student)) == need_of(desk, replaced, student)
+      holdings.needs.get(own_number(desk, copies, student)) == need_of(desk, replaced, student)
     })
-    and every at, need in held.needs {
+    and every at, need in holdings.needs {
       need is :anything
-        or any _, promise in desk.reservations { promise.barcode == copies.key_at(at) }
+        or any _, reservation in desk.reservations { reservation.barcode == copies.key_at(at) }
     }
 }
 
 spec fn lists_acceptable_copies(
   desk: Desk,
   copies: Copies,
-  held: Holdings,
-  kept: Map<Text, Text>,
+  holdings: Holdings,
+  served: Map<Text, Text>,
 ) -> Bool {
-  (every student, _ in kept { desk.reservations.has(student) })
+  (every student, _ in served { desk.reservations.has(student) })
     and every student, _ in desk.reservations {
-      barcode = copies.key_at(held.copy_of[own_number(desk, copies, student)])
-      kept.get(student)
+      barcode = copies.key_at(holdings.copy_of[own_number(desk, copies, student)])
+      served.get(student)
         == if rules.is_acceptable(desk, student, barcode) { some(barcode) } else { none }
     }
 }
@@ -97,23 +97,23 @@ spec fn number_given(desk: Desk, copies: Copies, arrangement: Map<Text, Text>, h
 proof fn ruled_out_is_irreplaceable(
   desk: Desk,
   copies: Copies,
-  held: Holdings,
+  holdings: Holdings,
   replaced: [Text],
   student: Text,
 ) {
-  require models(desk, copies, held),
-    has_needs(desk, copies, held, replaced),
+  require models(desk, copies, holdings),
+    has_needs(desk, copies, holdings, replaced),
     desk.reservations.has(student)
   require every earlier in replaced {
     holds_withdrawn_copy(desk, earlier)
       or (desk.reservations.has(earlier) and rules.turn(desk, earlier) < rules.turn(desk, student))
   }
 
-  require held.rules_out(own_number(desk, copies, student), course_number(desk, student))
+  require holdings.rules_out(own_number(desk, copies, student), course_number(desk, student))
   claim rules.is_irreplaceable(desk, replaced, student)
   claim if holds_withdrawn_copy(desk, student)
       and every earlier in replaced { holds_withdrawn_copy(desk, earlier) } {
-    rules.breaks_a_promise(desk)
+    rules.has_no_tolerable_answer(desk)
   }
 
   prove every other: Map<Text, Text> {
@@ -123,13 +123,13 @@ proof fn ruled_out_is_irreplaceable(
     }
   } by {
     numbers =
-      range_list(0, held.needs.size).map(holder => number_given(desk, copies, other, holder))
+      range_list(0, holdings.needs.size).map(holder => number_given(desk, copies, other, holder))
     prove every name, _ in desk.reservations {
       other.get(name) is some(barcode)
         and copies.position(barcode) == numbers[own_number(desk, copies, name)]
     }
 
-    prove held.fits(numbers)
+    prove holdings.fits(numbers)
   }
 }
 
@@ -143,28 +143,32 @@ pub proof fn still_irreplaceable(desk: Desk, served: [Text], more: [Text]) {
   }
 }
 
-proof fn keeps_the_replaced(
+proof fn serves_the_replaced(
   desk: Desk,
   copies: Copies,
-  held: Holdings,
+  holdings: Holdings,
   replaced: [Text],
-  kept: Map<Text, Text>,
+  served: Map<Text, Text>,
 ) {
-  require models(desk, copies, held), held.meets_needs(), has_needs(desk, copies, held, replaced)
-  require every holder, at in held.copy_of {
-    at == holder or held.edition_of[at] != held.edition_of[holder]
+  require models(desk, copies, holdings),
+    holdings.meets_needs(),
+    has_needs(desk, copies, holdings, replaced)
+  require every holder, at in holdings.copy_of {
+    at == holder or holdings.edition_of[at] != holdings.edition_of[holder]
   }
 
-  require lists_acceptable_copies(desk, copies, held, kept)
+  require lists_acceptable_copies(desk, copies, holdings, served)
   require every student in replaced { is_movable_misfit(desk, student) }
-  claim strands_the_rest(desk, kept)
+  claim strands_the_rest(desk, served)
   claim every student, _ in desk.reservations {
-    if rules.holds_acceptable_copy(desk, student) or replaced.has(student) { kept.has(student) }
+    if rules.holds_acceptable_copy(desk, student) or replaced.has(student) { served.has(student) }
   }
 
   prove every student, _ in desk.reservations {
     holder = own_number(desk, copies, student)
-    held.allows(holder, held.edition_held(holder))
-      and if desk.has_collected(student) or not kept.has(student) { held.copy_of[holder] == holder }
+    holdings.allows(holder, holdings.edition_held(holder))
+      and if desk.has_collected(student) or not served.has(student) {
+        holdings.copy_of[holder] == holder
+      }
   }
 }
