@@ -14,6 +14,12 @@ pub type Need =
   | acceptable(course: Int)
   | acceptable_or_own(course: Int)  // Any copy of their own edition will do until the end.
 
+// What came of trying to replace a holder's copy.
+pub type Replacement =
+  | replaced
+  | ruled_out   // No arrangement gives them an acceptable copy.
+  | not_needed  // Their copy is collected, or they're already sure of an acceptable one.
+
 pub type Holdings {
   pub readonly edition_of: List<Int>,      // By copy.
   pub readonly accepted: List<List<Int>>,  // Each course's editions.
@@ -63,22 +69,24 @@ pub fn Holdings.new(
 }
 
 // Gives a holder an acceptable copy for good, if any arrangement can. Nobody else's need changes.
-pub fn Holdings.replace(edit self, holder: Int) {
+pub fn Holdings.replace(edit self, holder: Int) -> Replacement {
   proved require 0 <= holder < @needs.size, @meets_needs(), @has_true_zones()
   claim @meets_needs(), @has_true_zones()
   claim @edition_of == old @edition_of, @accepted == old @accepted, @needs.size == old @needs.size
   claim every other, need in @needs { other == holder or need == (old @needs)[other] }
   claim if (old @needs)[holder] is :acceptable_or_own(course) {
-    @needs[holder] == :acceptable(course)
-      or (@needs[holder] == :acceptable_or_own(course) and (old self).rules_out(holder, course))
+    (result is :replaced and @needs[holder] == :acceptable(course))
+      or (result is :ruled_out
+        and @needs[holder] == :acceptable_or_own(course)
+        and (old self).rules_out(holder, course))
   } else {
-    @needs[holder] == (old @needs)[holder]
+    result is :not_needed and @needs[holder] == (old @needs)[holder]
   }
 
   claim never panics
   claim terminates
 
-  :acceptable_or_own(course) = @needs[holder] else return
+  :acceptable_or_own(course) = @needs[holder] else return :not_needed
   if not @accepted[course].has(@edition_held(holder)) {
     (reach, found) = @search(holder, course)
     last = found else {
@@ -91,13 +99,14 @@ pub fn Holdings.replace(edit self, holder: Int) {
         @zones[edition] = holder
       }
 
-      return
+      return :ruled_out
     }
 
     @follow_chain(holder, reach, last)
   }
 
   @needs[holder] = :acceptable(course)
+  :replaced
 }
 
 // Gives everyone who has a copy of their own edition their own copy.

@@ -60,19 +60,12 @@ pub fn serve_holders(desk: Desk) -> Map<Text, Text> fails NoReplacement {
     }
 
     reservation = desk.reservations.get(student) else continue
-    holder = number(copies, reservation.barcode)
     spec before = holdings
-    holdings.replace(holder)
+    outcome = holdings.replace(number(copies, reservation.barcode))
     spec earlier_replaced = replaced
-    spec replaced = if holdings.needs[holder] != before.needs[holder] {
-      replaced + [student]
-    } else {
-      replaced
-    }
+    spec replaced = if outcome is :replaced { replaced + [student] } else { replaced }
 
-    prove if holdings.needs[holder] is :acceptable_or_own(_) {
-      rules.is_irreplaceable(desk, earlier_replaced, student)
-    } by {
+    prove if outcome is :ruled_out { rules.is_irreplaceable(desk, earlier_replaced, student) } by {
       ruled_out_is_irreplaceable(desk, copies, before, earlier_replaced, student)
     }
 
@@ -124,10 +117,9 @@ fn replace_withdrawn(desk: Desk, copies: Copies, edit holdings: Holdings) fails 
 
     reservation = desk.reservations.get(student) else continue
     if desk.copies.has(reservation.barcode) { continue }
-    holder = number(copies, reservation.barcode)
     spec before = holdings
-    holdings.replace(holder)
-    if holdings.needs[holder] is :acceptable_or_own(_) {
+    outcome = holdings.replace(number(copies, reservation.barcode))
+    if outcome is :ruled_out {
       proof ruled_out_is_irreplaceable(desk, copies, before, replaced, student)
       fail NoReplacement { student, barcode: reservation.barcode }
     }
