@@ -35,12 +35,14 @@ These are the ones that neither SPEC.md nor README.md gives.
 ### The report and the warnings
 - The report shows a control character in a name as U+FFFD.
 - If anyone is stranded, standard error says how many, unless the run exits with 3.
+- Each warning is one line on standard error. Those about rows come first, as they're read, and then students, barcodes and editions. A refused run prints only its refusal.
 - Students look alike if they're equal once the invisible marks that count as padding are dropped throughout, and accents are then composed (NFC). So do barcodes. Case, spaces and hyphens still tell them apart. Each set's spellings are in the order of the requests or the stock.
 - Editions look alike if they're equal once hyphens (-) and plain spaces (U+0020) are dropped and A to Z are lowered. Each set's spellings are listed copies first, and then course by course.
 - Each set of look-alikes gets one warning. They're judged after the events, so withdrawn copies play no part.
 
 ### Saving
 - A row that would look like a header or like several rows is never written, since the reader refuses such rows. A request event that needs one is refused, with or without `--save`. If a reservation needs one, the save fails and names the student.
+- The requests and the reservations are saved in request order.
 - An exchange doesn't end the reservation, so its row keeps its extra cells. A student who cancels or returns, and then asks again, gets new rows in both files.
 - The courses are saved byte for byte, and so are the copies if none was withdrawn. Any other file is written with LF line endings and no empty rows, and keeps its byte-order mark, which a spreadsheet needs to show accents. The copies' cells stay as they were read, while the requests and reservations lose the padding around a needed cell.
 - Nothing records a withdrawn barcode, so a copy that turns up can be listed again.
